@@ -1,0 +1,19 @@
+# Notes
+
+## Open questions
+- **Who is "the fastest walker" that gets sent back?** We take it to be the fastest of the whole
+  party. Sending that walker back "fails" if every schedule in which they're on every trip back,
+  alone or in company, is slower than the answer, or if there's no such schedule.
+- **What does "can't be left together" allow?** The whole party starts and ends on one bank, so two
+  people can't be kept apart outright. A riddle says either that they can't be the only two on a
+  bank, or that they can't share a bank unless a named third person is on it.
+
+## Rules that must always hold
+1. The answer gets everyone across, and the rope goes with every crossing, over and back in turn.
+2. No crossing overloads the bridge, and every condition holds on both banks after every crossing.
+3. Each group moves at its slowest member's pace, and nobody can beat the stated total.
+4. Every condition matters: without any one of them, the party could cross sooner.
+5. Always sending back the fastest walker doesn't reach the stated total.
+6. The sheet tells the riddle that was solved: its sentences are all that a solver needs, and its
+   comic strip shows the answer.
+7. The same riddle number and party size give the same sheet.
