@@ -1,0 +1,79 @@
+// The laws of the bridge, in the plain form that claims use. Nothing here runs, and it's kept apart
+// from the code that it judges on purpose.
+import ./group { Group, max_walkers }
+import ./riddle { Condition, Position, Walker }
+
+pub spec fn has(walkers: Group, member: Int) -> Bool {
+  0 <= member < max_walkers and (walkers >> member) & 1 == 1
+}
+
+// A group moves at the pace of its slowest member.
+pub spec fn pace(party: [Walker], crossing: Group) -> Int {
+  claim 0 <= result <= 60
+  claim every member, walker in party {
+    if has(crossing, member) { walker.minutes <= result }
+  }
+
+  claim result == 0
+    or any member in 0..party.size { has(crossing, member) and party[member].minutes == result }
+
+  last = party.last() else return 0
+  others = pace(party[..party.size - 1], crossing)
+  if has(crossing, party.size - 1) and last.minutes > others { last.minutes } else { others }
+}
+
+pub spec fn weight(party: [Walker], crossing: Group) -> Int {
+  last = party.last() else return 0
+  weight(party[..party.size - 1], crossing)
+    + if has(crossing, party.size - 1) { last.kilos } else { 0 }
+}
+
+// Somebody has to carry the rope, and only those on its bank can go with it.
+pub spec fn may_cross(
+  party: [Walker],
+  conditions: [Condition],
+  from: Position,
+  crossing: Group,
+) -> Bool {
+  (any member in 0..max_walkers { has(crossing, member) })
+    and (every member in 0..max_walkers {
+      if has(crossing, member) { is_on(party, from.far_bank, from.is_rope_across, member) }
+    })
+    and every condition in conditions { obeys(party, condition, from, crossing) }
+}
+
+pub spec fn obeys(party: [Walker], condition: Condition, from: Position, crossing: Group) -> Bool {
+  far_bank = from.far_bank ^ crossing
+  match condition {
+    :max_people(limit) => crossing.count_ones() <= limit
+    :max_kilos(limit) => weight(party, crossing) <= limit
+    :never_alone_together(a, b) =>
+      not are_alone(party, far_bank, false, a, b) and not are_alone(party, far_bank, true, a, b)
+    :never_without(a, b, minder) => is_minded(party, far_bank, false, a, b, minder)
+      and is_minded(party, far_bank, true, a, b, minder)
+    :on_every_trip_back(member) => if from.is_rope_across { has(crossing, member) } else { true }
+  }
+}
+
+// Whether a member is on the far bank, or if `is_far` is false, on the near one.
+pub spec fn is_on(party: [Walker], far_bank: Group, is_far: Bool, member: Int) -> Bool {
+  if is_far { has(far_bank, member) } else { member < party.size and not has(far_bank, member) }
+}
+
+spec fn are_alone(party: [Walker], far_bank: Group, is_far: Bool, a: Int, b: Int) -> Bool {
+  every member in 0..max_walkers {
+    is_on(party, far_bank, is_far, member) == (member == a or member == b)
+  }
+}
+
+spec fn is_minded(
+  party: [Walker],
+  far_bank: Group,
+  is_far: Bool,
+  a: Int,
+  b: Int,
+  minder: Int,
+) -> Bool {
+  is_on(party, far_bank, is_far, minder)
+    or not (is_on(party, far_bank, is_far, a) and is_on(party, far_bank, is_far, b))
+}
