@@ -77,3 +77,54 @@ spec fn is_minded(
   is_on(party, far_bank, is_far, minder)
     or not (is_on(party, far_bank, is_far, a) and is_on(party, far_bank, is_far, b))
 }
+
+// Where a schedule leaves everyone. They all start on the near bank, with the rope.
+pub spec fn position_after(schedule: [Group]) -> Position {
+  last = schedule.last() else return Position { far_bank: 0, is_rope_across: false }
+  before = position_after(schedule[..schedule.size - 1])
+  Position { far_bank: before.far_bank ^ last, is_rope_across: not before.is_rope_across }
+}
+
+pub spec fn is_legal(party: [Walker], conditions: [Condition], schedule: [Group]) -> Bool {
+  last = schedule.last() else return true
+  earlier = schedule[..schedule.size - 1]
+  is_legal(party, conditions, earlier)
+    and may_cross(party, conditions, position_after(earlier), last)
+}
+
+pub spec fn minutes(party: [Walker], schedule: [Group]) -> Int {
+  last = schedule.last() else return 0
+  minutes(party, schedule[..schedule.size - 1]) + pace(party, last)
+}
+
+pub spec fn is_everyone(party: [Walker], walkers: Group) -> Bool {
+  every member in 0..max_walkers { has(walkers, member) == (member < party.size) }
+}
+
+pub spec fn solves(party: [Walker], conditions: [Condition], schedule: [Group]) -> Bool {
+  end = position_after(schedule)
+  is_legal(party, conditions, schedule) and is_everyone(party, end.far_bank) and end.is_rope_across
+}
+
+// No schedule, however long or roundabout, gets the party across in less than this time.
+pub spec fn takes_at_least(party: [Walker], conditions: [Condition], time: Int) -> Bool {
+  every schedule: [Group] {
+    if solves(party, conditions, schedule) { minutes(party, schedule) >= time }
+  }
+}
+
+pub spec fn is_impossible(party: [Walker], conditions: [Condition]) -> Bool {
+  every schedule: [Group] { not solves(party, conditions, schedule) }
+}
+
+// The schedule works, it takes exactly this time, and none is quicker.
+pub spec fn is_quickest(
+  party: [Walker],
+  conditions: [Condition],
+  schedule: [Group],
+  time: Int,
+) -> Bool {
+  solves(party, conditions, schedule)
+    and minutes(party, schedule) == time
+    and takes_at_least(party, conditions, time)
+}
