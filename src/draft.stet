@@ -1,0 +1,79 @@
+// Makes up parties and conditions at random, with no thought for whether they make a good riddle.
+import random { Rng }
+import ./riddle { Condition, Party, Walker }
+
+pub type PartySize = Int where 4 <= it <= 8
+
+// The comic strip tells walkers apart by their initials, so a party takes one name from a row.
+const names: List<List<Text>> = [
+  ["Ada", "Amir", "Anya"],
+  ["Bea", "Ben", "Bruno"],
+  ["Cleo", "Carlos", "Chen"],
+  ["Dev", "Dora", "Diego"],
+  ["Eli", "Esme", "Emeka"],
+  ["Finn", "Farah", "Freya"],
+  ["Gus", "Greta", "Gita"],
+  ["Hana", "Hugo", "Hal"],
+  ["Jo", "Jamal", "Juno"],
+  ["Kai", "Kofi", "Kit"],
+  ["Lena", "Leo", "Lulu"],
+  ["Max", "Mina", "Milo"],
+  ["Nia", "Ned", "Noor"],
+  ["Otto", "Omar", "Olive"],
+  ["Pia", "Pablo", "Priya"],
+  ["Rosa", "Ravi", "Rex"],
+  ["Sam", "Suki", "Sven"],
+  ["Tess", "Theo", "Tariq"],
+  ["Vera", "Vik", "Val"],
+  ["Zoe", "Zed", "Zara"],
+]
+
+// Which load limits a draft has.
+pub type Bridge = counts_people | counts_kilos | counts_both
+
+// Returns walkers with different times, the fastest first. The times are small enough to add up by
+// a campfire.
+pub fn party(edit rng: Rng, size: PartySize) -> Party {
+  quick = rng.sample([1, 2, 3, 4, 5], 2)
+  others = List.filled_by(18, i => 3 + i).filter(time => not quick.has(time))
+  times = (quick + rng.sample(others, size - 2)).sorted()
+  var walkers = List<Walker>()
+  for member, row in rng.sample(names, size) {
+    name = row[rng.below(row.size)]
+    walkers.push(Walker { name, minutes: times[member], kilos: 5 * rng.between(6, 16) })
+  }
+
+  walkers
+}
+
+// Returns the bridge's load limits, and then up to three pairs of awkward companions.
+pub fn conditions(edit rng: Rng, walkers: Party, bridge: Bridge) -> List<Condition> {
+  require walkers.size >= 3
+
+  // A limit near what the heaviest and the lightest weigh together rules out some groups, not all.
+  kilos = walkers.map(walker => Int(walker.kilos)).sorted()
+  kilo_limit = kilos[kilos.size - 1] + kilos[0] + 5 * rng.between(-2, 8)
+  people_limit = if rng.below(9) < walkers.size - 3 { 3 } else { 2 }
+  var drawn: List<Condition> = match bridge {
+    :counts_people => [:max_people(people_limit)]
+    :counts_kilos => [:max_kilos(kilo_limit)]
+    :counts_both => [:max_people(people_limit), :max_kilos(kilo_limit)]
+  }
+
+  var pairs = Set<(Int, Int)>()
+  for _ in 0..3 {
+    trio = rng.sample(List.filled_by(walkers.size, member => member), 3)
+    (a, b) = (min(trio[0], trio[1]), max(trio[0], trio[1]))
+    if pairs.has((a, b)) { continue }
+    pairs.add((a, b))
+    drawn.push(
+      if rng.chance(0.5) {
+        :never_alone_together(a, b)
+      } else {
+        :never_without(a, b, minder: trio[2])
+      }
+    )
+  }
+
+  drawn
+}

@@ -1,0 +1,68 @@
+// Invents a riddle by making many drafts, and keeping the best of those that set a trap.
+import random
+import ./draft { Bridge, PartySize }
+import ./group { Member }
+import ./laws
+import ./puzzle { Puzzle }
+import ./riddle { Condition }
+import ./solver { Schedule }
+
+// How many traps are compared. With many more, all riddles would come out in the same shape.
+const shortlist_size = 6
+
+// A puzzle in which it's a mistake to always send back the fastest walker.
+pub type Trap {
+  pub readonly puzzle: Puzzle,
+  pub readonly fastest: Member,
+  pub readonly tempting: Schedule?,  // The best schedule that makes that mistake, if any works.
+}
+  claim @fastest < @puzzle.party.size
+  claim every walker in @puzzle.party { @puzzle.party[@fastest].minutes <= walker.minutes }
+  claim if @tempting is some(plan) {
+    plan.minutes > @puzzle.answer.minutes
+      and laws.is_quickest(
+        @puzzle.party,
+        @puzzle.conditions + [:on_every_trip_back(@fastest)],
+        plan.crossings,
+        plan.minutes,
+      )
+  } else {
+    laws.is_impossible(@puzzle.party, @puzzle.conditions + [:on_every_trip_back(@fastest)])
+  }
+
+// Returns none if sending back the fastest walker is as quick as the answer.
+fn Trap.of(take solved: Puzzle) -> Trap? {
+  fastest = solved.party.find_min_by(walker => walker.minutes) else panic("a party isn't empty")
+  tempting = solver.quickest(solved.party, solved.conditions + [:on_every_trip_back(fastest)])
+  if tempting is some(plan) and plan.minutes <= solved.answer.minutes { return none }
+  Trap { puzzle: solved, fastest, tempting }
+}
+
+pub fn invent(number: Int, size: PartySize) -> Trap {
+  var rng = random.stream(number, size)
+  bridge = Bridge.all[rng.below(Bridge.all.size)]
+  var shortlist = List<Trap>()
+  while shortlist.size < shortlist_size {
+    party = draft.party(edit rng, size)
+    solved = Puzzle.of(party, draft.conditions(edit rng, party, bridge)) else continue
+
+    // With load limits alone, it would be too like the riddle that everyone can look up.
+    if not solved.conditions.any(is_about_companions) { continue }
+    if Trap.of(solved) is some(trap) { shortlist.push(trap) }
+  }
+
+  shortlist.max_by(appeal) else panic("the shortlist is full")
+}
+
+fn is_about_companions(condition: Condition) -> Bool {
+  condition is :never_alone_together(_, _) | :never_without(_, _, _)
+}
+
+// The best trap lets a solver get across and think that they've finished. More conditions make a
+// richer riddle, and a long answer makes a tiresome one.
+fn appeal(trap: Trap) -> Int {
+  extra_crossings = max(trap.puzzle.answer.crossings.size - (2 * trap.puzzle.party.size - 1), 0)
+  (if trap.tempting is none { 0 } else { 5 })
+    + 2 * trap.puzzle.conditions.size
+    - 2 * extra_crossings
+}

@@ -1,0 +1,35 @@
+import ./examples { classic, party_of }
+
+fn trap_of(party: riddle.Party, conditions: [Condition]) -> Trap? {
+  Trap.of(Puzzle.of(party, conditions) else panic("it has an answer"))
+}
+
+test "the well-known riddle is a trap, but not with evenly spaced times" {
+  expect trap_of(classic(), [:max_people(2)])?.tempting?.minutes == 19
+  expect trap_of(party_of([10, 5, 1, 2]), [:max_people(2)])?.fastest == 2
+  expect trap_of(party_of([1, 2, 3, 4]), [:max_people(2)]) is none
+}
+
+test "an invented riddle has a load limit, companions, and walkers who can be told apart" (
+  number: Int,
+) {
+  size = each(4..=5)
+  made = invent(number, size).puzzle
+  expect made.party.size == size
+  expect Set.of(made.party.map(walker => walker.name[0])).size == size
+  expect Set.of(made.party.map(walker => walker.minutes)).size == size
+  expect made.conditions.any(is_about_companions)
+  expect made.conditions.any(condition => condition is :max_people(_) | :max_kilos(_))
+}
+
+test "a number always gives the same riddle, and other numbers give others" {
+  expect invent(7, 5).puzzle.party == invent(7, 5).puzzle.party
+
+  // Names are left out, since they don't make a riddle new.
+  riddles = List.filled_by(20, number => {
+    made = invent(number, 5).puzzle
+    "{made.party.map(walker => walker.minutes)} {made.conditions}"
+  })
+
+  expect Set.of(riddles).size == 20
+}
