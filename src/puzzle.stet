@@ -66,6 +66,10 @@ pub fn Puzzle.of(party: Party, draft: [Condition]) -> Puzzle? {
   Puzzle { party, conditions, answer, shortcuts }
 }
 
+pub fn Puzzle.has_kilo_limit(self) -> Bool {
+  @conditions.any(condition => condition is :max_kilos(_))
+}
+
 proof fn fewer_conditions(party: Party, all: [Condition], fewer: [Condition], schedule: [Group]) {
   require every condition in fewer { all.has(condition) }
   claim if laws.is_legal(party, all, schedule) { laws.is_legal(party, fewer, schedule) }

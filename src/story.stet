@@ -1,0 +1,149 @@
+// Puts a riddle and its answer into words.
+import random
+import ./group { Group }
+import ./inventor { Trap }
+import ./riddle { Condition, Party }
+
+const places: List<Text> = [
+  "Owl Gorge", "Raven's Leap", "Whistling Gap", "Badger Ravine", "Echo Canyon", "Thunder Gulch",
+  "Fox Hollow", "Dead Man's Drop", "Heron Falls", "Goblin Gully", "Moose Creek", "Windy Chasm",
+]
+
+const quirks: List<Text> = [
+  "scare each other with ghost stories",
+  "would eat all the marshmallows",
+  "are still arguing over who lost the map",
+  "dare each other to do silly things",
+  "sing so badly that wolves join in",
+  "would wander off to look for frogs",
+  "get the giggles and can't stop",
+  "start a pine cone fight at every chance",
+  "would tie each other's bootlaces together",
+  "quarrel about the right way to tie a knot",
+]
+
+const small_numbers: List<Text> = [
+  "zero", "one", "two", "three", "four", "five", "six", "seven", "eight",
+]
+
+pub const question = "How quickly can everyone get across?"
+
+pub const both_banks = "The rules hold on both banks after every crossing, even if someone is about to turn straight back."
+
+pub data Story {
+  title: Text,
+  label: Text,          // What it takes to make this riddle again.
+  setting: List<Text>,  // Paragraphs.
+  rules: List<Text>,
+  verdict: Text,
+  steps: List<Text>,
+  remarks: List<Text>,
+}
+
+pub fn tell(number: Int, trap: Trap) -> Story {
+  // The words have their own random stream, so that rewording never changes a number's riddle.
+  var rng = random.stream(number, 100 + trap.puzzle.party.size)
+  puzzle = trap.puzzle
+  party = puzzle.party
+  place = places[rng.below(places.size)]
+  reasons = rng.sample(quirks, puzzle.conditions.size)
+
+  var rules = List<Text>(), remarks: List<Text> = [warning(trap)], steps = List<Text>()
+  for at, condition in puzzle.conditions {
+    rules.push(rule(party, condition, reasons[at]))
+    remarks.push(
+      "Without rule {at + 1}, they could do it in {minutes(puzzle.shortcuts[at].minutes)}."
+    )
+  }
+
+  for at, crossing in puzzle.answer.crossings { steps.push(step(party, crossing, at % 2 == 1)) }
+
+  Story {
+    title: "The Bridge at {place}",
+    label: "Riddle {number} for {party.size} walkers",
+    setting: [opening(party, place), introductions(party, puzzle.has_kilo_limit())],
+    rules,
+    verdict: "The answer: {minutes(puzzle.answer.minutes)}",
+    steps,
+    remarks,
+  }
+}
+
+// Returns the whole story as plain text, to read aloud.
+pub fn Story.text(self) -> Text {
+  paragraphs: List<Text> = ["{@title} ({@label})"]
+    + @setting
+    + [numbered(@rules), both_banks, question, @verdict, numbered(@steps), @remarks.join("\n")]
+  paragraphs.join("\n\n") + "\n"
+}
+
+fn opening(party: Party, place: Str) -> Text {
+  "At dusk, {small_numbers[party.size]} scouts reach {place}, and camp is on the other side. "
+    + "Nobody may cross the old bridge without a safety rope, and they have only one. It can't be "
+    + "thrown, so someone has to carry it back. A group can share the rope, but goes at the pace "
+    + "of its slowest member."
+}
+
+// Weights are left out unless a rule needs them.
+fn introductions(party: Party, with_weights: Bool) -> Text {
+  lead = party[0]
+  var times: List<Text> = ["{lead.name} can cross in {minutes(lead.minutes)}"]
+  var weights: List<Text> = ["{lead.name} weighs {lead.kilos} kg"]
+  for walker in party[1..] {
+    times.push("{walker.name} in {walker.minutes}")
+    weights.push("{walker.name} {walker.kilos} kg")
+  }
+
+  if with_weights {
+    "{listed(times)}. With packs on, {listed(weights)}."
+  } else {
+    "{listed(times)}."
+  }
+}
+
+fn rule(party: Party, condition: Condition, quirk: Str) -> Text {
+  match condition {
+    :max_people(limit) => "The bridge holds at most {small_numbers[limit]} people at a time."
+    :max_kilos(limit) => "The bridge bears at most {limit} kg at a time."
+    :never_alone_together(a, b) =>
+      "{party[a].name} and {party[b].name} {quirk}, so they can't be the only two on a bank."
+    :never_without(a, b, minder) =>
+      "{party[a].name} and {party[b].name} {quirk}, so they can't be on the same bank unless "
+        + "{party[minder].name} is there too."
+    :on_every_trip_back(member) => "{party[member].name} has to be on every trip back."
+  }
+}
+
+fn step(party: Party, crossing: Group, is_back: Bool) -> Text {
+  names = group.members(crossing).map(member => party[member].name)
+  "{listed(names)} {action(is_back, names.size)} in {minutes(riddle.pace(party, crossing))}."
+}
+
+table action(is_back: Bool, walker_count: Int) -> Str {
+  false | 1 => "crosses"
+  false | _ => "cross"
+  true  | 1 => "goes back"
+  true  | _ => "go back"
+}
+
+fn warning(trap: Trap) -> Text {
+  mistake = "Always sending back {trap.puzzle.party[trap.fastest].name}, the fastest walker,"
+  if trap.tempting is some(plan) {
+    "{mistake} takes {minutes(plan.minutes)} at best."
+  } else {
+    "{mistake} never gets everyone across."
+  }
+}
+
+fn minutes(count: Int) -> Text { count.with_noun("minute") }
+
+fn listed(items: [Text]) -> Text {
+  require items.size > 0
+
+  last = items[items.size - 1]
+  if items.size == 1 { last } else { "{items[..items.size - 1].join(", ")} and {last}" }
+}
+
+fn numbered(lines: [Text]) -> Text {
+  List.filled_by(lines.size, at => "{at + 1}. {lines[at]}").join("\n")
+}
