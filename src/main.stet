@@ -1,17 +1,19 @@
-// bridge [--walkers N] [--number N] [--out FILE]
+// bridge [--walkers N] [--number N] [--text] [--out FILE]
 import cli
 import io
 import ./draft { PartySize }
 import ./inventor
+import ./sheet
 import ./story
 
 // A riddle that's chosen at random gets a number below this, which is short enough to type again.
 const random_numbers = 1_000_000_000
 
-// Invents a riddle about crossing a bridge with one rope, and solves it.
+// Invents a riddle about crossing a bridge with one rope, and draws it and its answer as SVG.
 data Options {
   walkers: PartySize = 5,  // how many are in the party
   number: Int?,            // make this riddle, and not a random one
+  text: Bool,              // write plain text, and not SVG
   out: cli.File?,          // save it here, and don't print it
 }
 
@@ -22,7 +24,9 @@ Options is cli.Cli {
 fn main() -> u8 {
   options = cli.read<Options>("bridge") catch e { return cli.report(e) }
   number = options.number else Random.below(random_numbers)
-  output = story.tell(number, inventor.invent(number, options.walkers)).text()
+  trap = inventor.invent(number, options.walkers)
+  told = story.tell(number, trap)
+  output = if options.text { told.text() } else { sheet.draw(trap, told) }
   io.save_or_print(options.out?.path(), add => add(output)) catch e {
     return io.report(1, "bridge: {e}")
   }

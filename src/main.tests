@@ -12,6 +12,14 @@ test "it saves what it would have printed" with scenarios {
   })
 }
 
+test "it writes SVG, unless it's asked for text" with scenarios {
+  with_tool(() => {
+    expect run_command("-n 3").stdout.starts_with("<svg ")
+    expect run_command("-n 3 --text").stdout
+      .starts_with("The Bridge at Heron Falls (Riddle 3 for 5")
+  })
+}
+
 test "a random riddle shows the number that makes it again" with scenarios {
   with_tool(() => {
     first = run_command("").stdout

@@ -8,6 +8,7 @@ for walkers in 4 5 6 7 8; do
     "$PROGRAM" --walkers $walkers --number=$number --out saved
     cmp printed saved
     grep -q "Riddle $number for $walkers walkers" saved
-    grep -q 'The answer: [0-9]* minutes' saved
+    "$PROGRAM" --walkers $walkers --number=$number --text > text
+    grep -q 'The answer: [0-9]* minutes' text
   done
 done

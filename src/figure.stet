@@ -1,0 +1,65 @@
+// Draws the scouts. Each has a shirt of their own color, with their initial on it.
+import markup
+import ./group { Member }
+import ./lettering { Style, ink }
+import ./riddle { Party }
+
+const shirts: List<Text> = [
+  "#d63d3d", "#1f6fc4", "#1e8449", "#8e44ad", "#b85c00", "#00808a", "#c2327f", "#566078",
+]
+
+const skins: List<Text> = ["#fbd9bd", "#e8b48a", "#c98a5b", "#a4693f", "#f3c7a0"]
+
+pub const rope_color = "#ffd21f"
+
+// The limbs are SVG paths, and `gaze` moves the face sideways.
+pub table Pose  | legs: Str                          | arms: Str                        | gaze: Int {
+  standing      | "M-5 -16V-1M5 -16V-1"              | "M-11 -36L-16 -22M11 -36L16 -22" | 0
+  walking_right | "M-3 -16L-11 -2M3 -16L10 -9L9 -1"  | "M-11 -36L-18 -25M11 -36L19 -29" | 3
+  walking_left  | "M3 -16L11 -2M-3 -16L-10 -9L-9 -1" | "M11 -36L18 -25M-11 -36L-19 -29" | -3
+  cheering      | "M-4 -16L-8 -1M4 -16L8 -1"         | "M-11 -36L-19 -50M11 -36L19 -50" | 0
+}
+
+// Where a scout's feet are.
+pub data Spot { x: Int, y: Int }
+
+// At a scale of 1, a scout is 70 high and 40 wide.
+pub fn scout(party: Party, member: Member, spot: Spot, scale: F64, pose: Pose) -> Html {
+  name = party[member].name
+  skin = skins[name.bytes.sum(letter => Int(letter)) % skins.size]
+  shirt = shirts[member]
+  initial = lettering.line(name[..1], 0, -20, Style {
+    size: 17,
+    color: "#fff",
+    weight: :bold,
+    anchor: :middle,
+  })
+
+  """
+    <g class="scout" transform="translate({spot.x} {spot.y}) scale({scale})"><title>{name}</title>
+    <path d="{pose.legs}" fill="none" stroke="{ink}" stroke-width="5"/>
+    <path d="{pose.arms}" fill="none" stroke="{ink}" stroke-width="6"/>
+    <path d="{pose.arms}" fill="none" stroke="{skin}" stroke-width="3.5"/>
+    <g stroke="{ink}" stroke-width="1.4">
+    <rect x="{-11 - 2 * pose.gaze}" y="-42" width="22" height="22" rx="5" fill="#8a6a43"/>
+    <rect x="-12" y="-40" width="24" height="26" rx="6" fill="{shirt}"/>
+    <circle cy="-50" r="11" fill="{skin}"/>
+    <path d="M-16 -57H16M-10 -57L-6 -68Q0 -71 6 -68L10 -57Z" fill="{shirt}" stroke-width="2"/>
+    </g>
+    <path transform="translate({pose.gaze} 0)" d="M-4 -52v1M4 -52v1M-4 -46Q0 -42 4 -46" fill="none" stroke="{ink}" stroke-width="1.8"/>
+    {initial}</g>
+
+    """
+}
+
+pub fn coil(center: Spot) -> Html {
+  loops = "M-9 0a9 6 0 1 0 18 0a9 6 0 1 0 -18 0M-7 -4a8 5 0 1 0 16 0a8 5 0 1 0 -16 0M8 3q5 6 10 3"
+  rope("translate({center.x} {center.y})", loops)
+}
+
+fn rope(transform: Str, path: Str) -> Html {
+  """
+    <g class="rope" transform="{transform}" fill="none"><path d="{path}" stroke="{ink}" stroke-width="4.5"/><path d="{path}" stroke="{rope_color}" stroke-width="2.5"/></g>
+
+    """
+}

@@ -1,0 +1,49 @@
+// Text in SVG, which has no line breaking of its own.
+import markup
+import unicode/wrapping
+
+// These fonts share their letter widths, which `width` estimates.
+pub const font = "Arial, Helvetica, Liberation Sans, sans-serif"
+pub const ink = "#2b2340"
+
+pub type Anchor = start | middle | end
+pub type Weight = normal | bold
+
+pub data Style { size: Int, color: Str = ink, weight: Weight = :normal, anchor: Anchor = :start }
+
+// Returns about how wide the words are in the normal weight, erring on the wide side.
+pub fn width(words: Str, size: Int) -> Int { (words.bytes.sum(letter_width) * size).ceil_div(100) }
+
+// In hundredths of the font's size.
+table letter_width(letter: u8) -> Int {
+  ' ' or '.' or ',' or '!' or '\'' or 'f' or 'i' or 'j' or 'l' or 't' => 29
+  'r'               => 35
+  'm' or 'M' or 'W' => 90
+  'w' or 'A'..='Z'  => 75
+  else              => 57
+}
+
+pub fn line(words: Str, x: Int, baseline: Int, style: Style) -> Html {
+  """
+    <text x="{x}" y="{baseline}" font-size="{style.size}" font-weight="{style.weight.name}" text-anchor="{style.anchor.name}" fill="{style.color}">{words}</text>
+
+    """
+}
+
+// Draws a paragraph below `top`, and moves `top` down past it.
+pub fn paragraph(words: Str, x: Int, edit top: Int, max_width: Int, style: Style) -> Html {
+  var lines = List<Html>()
+  for row in wrapping.at_spaces(words, F64(max_width), word => F64(width(word, style.size))) {
+    lines.push(line(row, x, top + style.size, style))
+    top += style.size * 7 / 5
+  }
+
+  top += style.size / 2
+  "<g class=\"paragraph\">\n{lines}</g>\n"
+}
+
+test "a paragraph wraps, and takes more room when it does" {
+  var top = 0
+  drawn = paragraph("one two six", 0, edit top, 40, Style { size: 10 }).text()
+  expect drawn.contains(">one two<") and drawn.contains(">six<") and top == 33
+}

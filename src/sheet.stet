@@ -1,0 +1,92 @@
+// Lays out the page, as an SVG file.
+import markup
+import ./figure { Spot }
+import ./inventor { Trap }
+import ./lettering { Style, ink }
+import ./puzzle { Puzzle }
+import ./scenery { Gorge }
+import ./story { Story }
+
+const page_width = 1000
+const margin = 40
+const column = page_width - 2 * margin
+const banner_height = 330
+const accent = "#a8322d"
+
+// The page grows downward, and `bottom` is where the next thing goes.
+type Page { parts: List<Html> = [], bottom: Int = margin }
+
+pub fn draw(trap: Trap, told: Story) -> Text {
+  var page = Page {}
+  page.add_riddle(trap.puzzle, told)
+  height = page.bottom + margin
+  svg: Html = """
+    <svg xmlns="http://www.w3.org/2000/svg" width="{page_width}" height="{height}" viewBox="0 0 {page_width} {height}" font-family="{lettering.font}" stroke-linecap="round" stroke-linejoin="round">
+    <title>{told.title}</title>
+    <defs>{scenery.gradients()}</defs>
+    <rect width="{page_width}" height="{height}" fill="#fffdf7"/>
+    {page.parts}</svg>
+
+    """
+  svg.xml()
+}
+
+fn Page.add_riddle(edit self, puzzle: Puzzle, told: Story) {
+  @parts.push("<g transform=\"translate({margin} {@bottom})\">\n{banner(puzzle, told)}</g>\n")
+  @bottom += banner_height + 22
+  for words in told.setting { @write(words, Style { size: 19 }) }
+  for at, rule in told.rules {
+    @parts.push(lettering.line("{at + 1}.", margin + 8, @bottom + 19, Style {
+      size: 19,
+      color: accent,
+      weight: :bold,
+    }))
+
+    @write(rule, Style { size: 19 }, indent: 36)
+  }
+
+  @write(story.both_banks, Style { size: 19 })
+  @bottom += 6
+  @write(story.question, Style { size: 27, color: accent, weight: :bold })
+}
+
+fn Page.write(edit self, words: Str, style: Style, indent: Int = 0) {
+  drawn = lettering.paragraph(words, margin + indent, edit @bottom, column - indent, style)
+  @parts.push(drawn)
+}
+
+// The party waits at the bridge, each above their name and figures.
+fn banner(puzzle: Puzzle, told: Story) -> Html {
+  spacing = 70
+  gorge = Gorge {
+    width: column,
+    height: banner_height,
+    left: 70 + spacing * puzzle.party.size,
+    right: column - 100,
+    ground: 226,
+  }
+
+  var parts: List<Html> = [
+    gorge.draw(:dusk, scenery.sun(Spot { x: 790, y: 150 }, 46)),
+    scenery.tent(Spot { x: column - 46, y: gorge.ground }),
+    figure.coil(Spot { x: gorge.left - 26, y: gorge.ground + 8 }),
+    lettering.line(told.title, 26, 58, Style { size: 42, weight: :bold }),
+    lettering.line(told.label, 28, 86, Style { size: 16 }),
+  ]
+
+  label = Style { size: 15, color: "#fff", anchor: :middle }
+  for member, walker in puzzle.party {
+    x = 50 + spacing * member
+    parts.push(figure.scout(puzzle.party, member, Spot { x, y: gorge.ground + 14 }, 1.4, :standing))
+    parts.push(lettering.line(walker.name, x, 276, Style { ..label, size: 17, weight: :bold }))
+    parts.push(lettering.line("{walker.minutes} min", x, 296, label))
+    if puzzle.has_kilo_limit() {
+      parts.push(lettering.line("{walker.kilos} kg", x, 315, label))
+    }
+  }
+
+  """
+    {parts}<rect width="{column}" height="{banner_height}" fill="none" stroke="{ink}" stroke-width="3"/>
+
+    """
+}
