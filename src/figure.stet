@@ -10,7 +10,7 @@ const shirts: List<Text> = [
 
 const skins: List<Text> = ["#fbd9bd", "#e8b48a", "#c98a5b", "#a4693f", "#f3c7a0"]
 
-pub const rope_color = "#ffd21f"
+const rope_color = "#ffd21f"
 
 // The limbs are SVG paths, and `gaze` moves the face sideways.
 pub table Pose  | legs: Str                          | arms: Str                        | gaze: Int {
@@ -54,12 +54,25 @@ pub fn scout(party: Party, member: Member, spot: Spot, scale: F64, pose: Pose) -
 
 pub fn coil(center: Spot) -> Html {
   loops = "M-9 0a9 6 0 1 0 18 0a9 6 0 1 0 -18 0M-7 -4a8 5 0 1 0 16 0a8 5 0 1 0 -16 0M8 3q5 6 10 3"
-  rope("translate({center.x} {center.y})", loops)
+  rope(center, loops)
 }
 
-fn rope(transform: Str, path: Str) -> Html {
+// Draws the rope around each waist, and hanging between them.
+pub fn tether(waists: [Spot]) -> Html {
+  var path = ""
+  for at, waist in waists {
+    path.add("M{waist.x - 9} {waist.y}h18")
+    if waists.get(at + 1) is some(next) {
+      path.add("M{waist.x} {waist.y}Q{(waist.x + next.x) / 2} {waist.y + 9} {next.x} {next.y}")
+    }
+  }
+
+  rope(Spot { x: 0, y: 0 }, path)
+}
+
+fn rope(origin: Spot, path: Str) -> Html {
   """
-    <g class="rope" transform="{transform}" fill="none"><path d="{path}" stroke="{ink}" stroke-width="4.5"/><path d="{path}" stroke="{rope_color}" stroke-width="2.5"/></g>
+    <g class="rope" transform="translate({origin.x} {origin.y})" fill="none"><path d="{path}" stroke="{ink}" stroke-width="4.5"/><path d="{path}" stroke="{rope_color}" stroke-width="2.5"/></g>
 
     """
 }

@@ -26,7 +26,7 @@ fn main() -> u8 {
   number = options.number else Random.below(random_numbers)
   trap = inventor.invent(number, options.walkers)
   told = story.tell(number, trap)
-  output = if options.text { told.text() } else { sheet.draw(trap, told) }
+  output = if options.text { told.text() } else { sheet.draw(trap.puzzle, told) }
   io.save_or_print(options.out?.path(), add => add(output)) catch e {
     return io.report(1, "bridge: {e}")
   }

@@ -94,3 +94,22 @@ pub fn tent(foot: Spot) -> Html {
 
     """
 }
+
+pub fn stars(width: Int) -> Html {
+  // The multipliers only scatter them.
+  var dots = ""
+  for at in 1..30 { dots.add("M{at * 167 % width} {44 + at * at * 37 % 70}h0.1") }
+  "<path d=\"{dots}\" stroke=\"#fff3c4\" stroke-width=\"2.4\"/>\n"
+}
+
+pub fn fire(foot: Spot) -> Html {
+  """
+    <g transform="translate({foot.x} {foot.y})">
+    <circle cy="-14" r="34" fill="#ffb347" opacity="0.25"/>
+    <path d="M-14 0L14 -6M-14 -6L14 0" stroke="#5b3d24" stroke-width="5"/>
+    <path d="M0 -4Q-19 -8 -8 -26Q-5 -20 -3 -22Q-5 -30 2 -37Q3 -28 9 -22Q18 -7 0 -4Z" fill="#f2682c"/>
+    <path d="M0 -5Q-9 -9 1 -22Q9 -9 0 -5Z" fill="#ffe066"/>
+    </g>
+
+    """
+}

@@ -1,7 +1,7 @@
 // Lays out the page, as an SVG file.
 import markup
+import ./comic { panel_height, panel_width }
 import ./figure { Spot }
-import ./inventor { Trap }
 import ./lettering { Style, ink }
 import ./puzzle { Puzzle }
 import ./scenery { Gorge }
@@ -11,14 +11,18 @@ const page_width = 1000
 const margin = 40
 const column = page_width - 2 * margin
 const banner_height = 330
+const gutter = column - 2 * panel_width
 const accent = "#a8322d"
+const faint = "#655c78"
 
 // The page grows downward, and `bottom` is where the next thing goes.
 type Page { parts: List<Html> = [], bottom: Int = margin }
 
-pub fn draw(trap: Trap, told: Story) -> Text {
+pub fn draw(puzzle: Puzzle, told: Story) -> Text {
   var page = Page {}
-  page.add_riddle(trap.puzzle, told)
+  page.add_riddle(puzzle, told)
+  page.add_fold()
+  page.add_answer(puzzle, told)
   height = page.bottom + margin
   svg: Html = """
     <svg xmlns="http://www.w3.org/2000/svg" width="{page_width}" height="{height}" viewBox="0 0 {page_width} {height}" font-family="{lettering.font}" stroke-linecap="round" stroke-linejoin="round">
@@ -48,6 +52,32 @@ fn Page.add_riddle(edit self, puzzle: Puzzle, told: Story) {
   @write(story.both_banks, Style { size: 19 })
   @bottom += 6
   @write(story.question, Style { size: 27, color: accent, weight: :bold })
+}
+
+fn Page.add_fold(edit self) {
+  y = @bottom + 44
+  @parts.push(lettering.line("Fold here to hide the answer", page_width / 2, y - 10, Style {
+    size: 14,
+    color: faint,
+    anchor: :middle,
+  }))
+
+  @parts.push("<path d=\"M0 {y}H{page_width}\" stroke=\"{faint}\" stroke-dasharray=\"9 7\"/>\n")
+  @bottom = y + 32
+}
+
+fn Page.add_answer(edit self, puzzle: Puzzle, told: Story) {
+  @write(told.verdict, Style { size: 27, color: accent, weight: :bold })
+  for pair in comic.panels(puzzle, told.steps).chunks(2) {
+    for at, panel in pair {
+      x = margin + at * (panel_width + gutter)
+      @parts.push("<g class=\"panel\" transform=\"translate({x} {@bottom})\">\n{panel}</g>\n")
+    }
+
+    @bottom += panel_height + gutter
+  }
+
+  for remark in told.remarks { @write(remark, Style { size: 17 }) }
 }
 
 fn Page.write(edit self, words: Str, style: Style, indent: Int = 0) {
