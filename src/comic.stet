@@ -1,7 +1,8 @@
 // Draws an answer as a comic strip, with a panel for each crossing and one for the campfire.
 import markup
+import ./banter { Quip }
 import ./figure { Pose, Spot }
-import ./group { Group }
+import ./group { Group, Member }
 import ./lettering { Style, ink }
 import ./puzzle { Puzzle }
 import ./riddle { Party, Position }
@@ -18,13 +19,14 @@ const elbow_room = 31  // From the middle of one scout to the next.
 
 // There's a caption for each crossing.
 pub fn panels(puzzle: Puzzle, captions: [Text]) -> List<Html> {
+  quips = banter.quips(puzzle)
   var drawn = List<Html>(), position = Position {}, elapsed = 0
   for at, crossing in puzzle.answer.crossings {
     elapsed += riddle.pace(puzzle.party, crossing)
 
     // The sun sets as the time runs out.
     sun = scenery.sun(Spot { x: 385, y: 72 + 70 * elapsed / puzzle.answer.minutes }, 22)
-    scene: Html = "{gorge.draw(:dusk, sun)}{under_way(puzzle.party, position, crossing)}"
+    scene: Html = "{gorge.draw(:dusk, sun)}{under_way(puzzle.party, position, crossing, quips[at])}"
     drawn.push(framed(scene, "{at + 1}. {captions[at]}", "Total: {elapsed} min"))
     position = position.after(crossing)
   }
@@ -35,60 +37,96 @@ pub fn panels(puzzle: Puzzle, captions: [Text]) -> List<Html> {
   drawn
 }
 
+// Where each of some scouts stands, from the back of the picture to the front.
+type Places = Map<Member, Spot>
+
 // Shows a crossing halfway over, with everyone else waiting on their bank.
-fn under_way(party: Party, from: Position, crossing: Group) -> Html {
-  near = crowd(party, from.bank(party, is_far: false) & ~crossing, 70, :standing)
-  far = crowd(party, from.bank(party, is_far: true) & ~crossing, panel_width - 70, :standing)
+fn under_way(party: Party, from: Position, crossing: Group, quip: Quip?) -> Html {
   facing = if from.is_rope_across { -1 } else { 1 }
-  "{near}{far}{roped_team(party, crossing, facing)}{arrow(facing)}"
+  near = crowd(from.bank(party, is_far: false) & ~crossing, 70, quip?.speaker)
+  far = crowd(from.bank(party, is_far: true) & ~crossing, panel_width - 70, quip?.speaker)
+  team = single_file(crossing, facing)
+  var parts: List<Html> = [
+    scouts(party, near, :standing),
+    scouts(party, far, :standing),
+    scouts(party, team, if facing > 0 { :walking_right } else { :walking_left }),
+    rope(team, facing),
+    arrow(facing),
+  ]
+
+  if quip is some(said) {
+    feet = near.get(said.speaker) else far.get(said.speaker) else team[said.speaker]
+    parts.push(bubble(said.words, Spot { x: feet.x, y: feet.y - 57 }))
+  }
+
+  Html.join(parts)
 }
 
-// Up to four stand in a row, and more than that in two.
-fn crowd(party: Party, bank: Group, center: Int, pose: Pose) -> Html {
-  members = group.members(bank)
+fn scouts(party: Party, places: Places, pose: Pose) -> Html {
+  Html.join(places.map((member, spot) => figure.scout(party, member, spot, scale, pose)))
+}
+
+// Up to four stand in a row, and more than that in two. A speaker stands in the back row, so that
+// their bubble doesn't cover anyone.
+fn crowd(bank: Group, center: Int, speaker: Member?) -> Places {
+  var members = group.members(bank)
   if members.size <= 4 {
-    return row(party, members, Spot { x: center, y: gorge.ground + 10 }, pose)
+    return row(members, Spot { x: center, y: gorge.ground + 10 })
   }
 
-  back = row(party, members[..members.size / 2], Spot { x: center, y: gorge.ground - 21 }, pose)
-  front = row(party, members[members.size / 2..], Spot { x: center, y: gorge.ground + 23 }, pose)
-  "{back}{front}"
+  members.sort_by(member => member != speaker)
+  var places = row(members[..members.size / 2], Spot { x: center, y: gorge.ground - 21 })
+  for member, spot in row(members[members.size / 2..], Spot { x: center, y: gorge.ground + 23 }) {
+    places[member] = spot
+  }
+
+  places
 }
 
-fn row(party: Party, members: [group.Member], center: Spot, pose: Pose) -> Html {
-  var scouts = List<Html>()
+fn row(members: [Member], center: Spot) -> Places {
+  var places = Places()
   for at, member in members {
-    x = center.x + elbow_room * (2 * at + 1 - members.size) / 2
-    scouts.push(figure.scout(party, member, Spot { x, y: center.y }, scale, pose))
+    places[member] = Spot { ..center, x: center.x + elbow_room * (2 * at + 1 - members.size) / 2 }
   }
 
-  Html.join(scouts)
-}
-
-// Returns where someone is on the bridge, counting from the front of a team of this size.
-fn place_in_line(at: Int, team_size: Int, facing: Int) -> Spot {
-  spacing = min(44, (gorge.right - gorge.left - 10) / team_size)
-  gorge.deck(middle - facing * spacing * (2 * at + 1 - team_size) / 2)
+  places
 }
 
 // They walk in the party's order, which puts the slowest at the back.
-fn roped_team(party: Party, crossing: Group, facing: Int) -> Html {
+fn single_file(crossing: Group, facing: Int) -> Places {
   members = group.members(crossing)
-  pose: Pose = if facing > 0 { :walking_right } else { :walking_left }
-  var scouts = List<Html>(), waists = List<Spot>()
+  spacing = min(44, (gorge.right - gorge.left - 10) / members.size)
+  var places = Places()
   for at, member in members {
-    feet = place_in_line(at, members.size, facing)
-    scouts.push(figure.scout(party, member, feet, scale, pose))
-    waists.push(Spot { x: feet.x, y: feet.y - 11 })
+    places[member] = gorge.deck(middle - facing * spacing * (2 * at + 1 - members.size) / 2)
   }
 
-  rope = if waists is [alone] {
+  places
+}
+
+fn rope(team: Places, facing: Int) -> Html {
+  waists = team.map((_, feet) => Spot { x: feet.x, y: feet.y - 11 })
+  if waists is [alone] {
     figure.coil(Spot { x: alone.x + 21 * facing, y: alone.y - 6 })
   } else {
     figure.tether(waists)
   }
+}
 
-  "{scouts}{rope}"
+// Draws a speech bubble whose tail ends at `tip`, and keeps it inside the panel.
+fn bubble(words: Str, tip: Spot) -> Html {
+  width = lettering.width(words, 15) + 18
+  left = (tip.x - width / 2).clamp(6, panel_width - 6 - width)
+  bottom = min(tip.y - 22, gorge.ground - 76)  // This clears the hats in a back row.
+  tail = (tip.x + 4).clamp(left + 10, left + width - 24)
+  text = lettering.line(words, left + width / 2, bottom - 10, Style { size: 15, anchor: :middle })
+  """
+    <g fill="#fff" stroke="{ink}" stroke-width="1.5">
+    <rect x="{left}" y="{bottom - 30}" width="{width}" height="30" rx="11"/>
+    <path d="M{tail} {bottom - 1}L{tip.x} {tip.y}L{tail + 14} {bottom - 1}"/>
+    </g>
+    {text}
+    """
 }
 
 fn arrow(facing: Int) -> Html {
@@ -106,8 +144,8 @@ fn campfire(party: Party, end: Position) -> Html {
     camp.draw(:night, scenery.stars(panel_width)),
     scenery.tent(Spot { x: 412, y: camp.ground - 24 }),
     scenery.fire(Spot { x: 292, y: camp.ground + 18 }),
-    row(party, members[..half], Spot { x: 206, y: camp.ground + 12 }, :cheering),
-    row(party, members[half..], Spot { x: 378, y: camp.ground + 12 }, :cheering),
+    scouts(party, row(members[..half], Spot { x: 206, y: camp.ground + 12 }), :cheering),
+    scouts(party, row(members[half..], Spot { x: 378, y: camp.ground + 12 }), :cheering),
   ])
 }
 
