@@ -1,0 +1,114 @@
+// What must never happen to the party, said without the laws' positions and banks. Someone is
+// across if they've made an odd number of crossings. These are a check on the laws themselves.
+import ./group { Group, Member }
+import ./laws { has }
+import ./puzzle { Puzzle }
+import ./riddle { Condition, Party }
+
+spec fn is_across(schedule: [Group], member: Int) -> Bool {
+  schedule.count(crossing => has(crossing, member)) % 2 == 1
+}
+
+pub proof fn nobody_is_left_behind(puzzle: Puzzle, member: Member) {
+  require member < puzzle.party.size
+  claim is_across(puzzle.answer.crossings, member)
+
+  counting_finds_everyone(puzzle.answer.crossings, member)
+}
+
+// The rope is across before each odd-numbered crossing, counting from 0.
+pub proof fn nobody_crosses_without_the_rope(puzzle: Puzzle, at: Size, member: Member) {
+  require at < puzzle.answer.crossings.size
+  claim puzzle.answer.crossings[at] != 0
+  claim if has(puzzle.answer.crossings[at], member) {
+    is_across(puzzle.answer.crossings[..at], member) == (at % 2 == 1)
+  }
+
+  every_crossing_is_legal(puzzle.party, puzzle.conditions, puzzle.answer.crossings, at)
+  counting_finds_everyone(puzzle.answer.crossings[..at], member)
+}
+
+pub proof fn the_bridge_is_never_overloaded(puzzle: Puzzle, at: Size, limit: Int) {
+  require at < puzzle.answer.crossings.size
+  claim if puzzle.conditions.has(:max_people(limit)) {
+    puzzle.answer.crossings[at].count_ones() <= limit
+  }
+
+  claim if puzzle.conditions.has(:max_kilos(limit)) {
+    laws.weight(puzzle.party, puzzle.answer.crossings[at]) <= limit
+  }
+
+  every_crossing_is_legal(puzzle.party, puzzle.conditions, puzzle.answer.crossings, at)
+}
+
+spec fn share_a_bank(schedule: [Group], a: Int, b: Int) -> Bool {
+  is_across(schedule, a) == is_across(schedule, b)
+}
+
+pub proof fn companions_are_never_left_together(puzzle: Puzzle, at: Size, a: Member, b: Member) {
+  require at < puzzle.answer.crossings.size, a < puzzle.party.size, b < puzzle.party.size
+  require share_a_bank(puzzle.answer.crossings[..at + 1], a, b)
+  claim every minder: Member {
+    if puzzle.conditions.has(:never_without(a, b, minder)) {
+      share_a_bank(puzzle.answer.crossings[..at + 1], a, minder)
+    }
+  }
+
+  claim if puzzle.conditions.has(:never_alone_together(a, b)) {
+    any other: Member {
+      other < puzzle.party.size
+        and other != a
+        and other != b
+        and share_a_bank(puzzle.answer.crossings[..at + 1], a, other)
+    }
+  }
+
+  so_far = puzzle.answer.crossings[..at + 1]
+  every_crossing_is_legal(puzzle.party, puzzle.conditions, puzzle.answer.crossings, at)
+  prove every member: Member {
+    has(laws.position_after(so_far).far_bank, member) == is_across(so_far, member)
+      and (member < puzzle.party.size or not is_across(so_far, member))
+  } by {
+    counting_finds_everyone(so_far, member)
+    only_the_party_crosses(puzzle.party, puzzle.conditions, puzzle.answer.crossings, at + 1, member)
+  }
+}
+
+proof fn counting_finds_everyone(schedule: [Group], member: Member) {
+  claim has(laws.position_after(schedule).far_bank, member) == is_across(schedule, member)
+  claim laws.position_after(schedule).is_rope_across == (schedule.size % 2 == 1)
+
+  if schedule.size > 0 {
+    counting_finds_everyone(schedule[..schedule.size - 1], member)
+  }
+}
+
+proof fn every_crossing_is_legal(
+  party: Party,
+  conditions: [Condition],
+  schedule: [Group],
+  at: Size,
+) {
+  require laws.is_legal(party, conditions, schedule), at < schedule.size
+  claim laws.may_cross(party, conditions, laws.position_after(schedule[..at]), schedule[at])
+
+  if at < schedule.size - 1 {
+    every_crossing_is_legal(party, conditions, schedule[..schedule.size - 1], at)
+  }
+}
+
+proof fn only_the_party_crosses(
+  party: Party,
+  conditions: [Condition],
+  schedule: [Group],
+  count: Size,
+  member: Member,
+) {
+  require laws.is_legal(party, conditions, schedule), count <= schedule.size
+  claim if has(laws.position_after(schedule[..count]).far_bank, member) { member < party.size }
+
+  if count > 0 {
+    only_the_party_crosses(party, conditions, schedule, count - 1, member)
+    every_crossing_is_legal(party, conditions, schedule, count - 1)
+  }
+}
