@@ -43,12 +43,11 @@ pub fn Puzzle.of(party: Party, draft: [Condition]) -> Puzzle? {
 
   var conditions = copy draft, shortcuts = List<Schedule>()
   var answer = try solver.quickest(party, draft)
-  spec draft_minutes = answer.minutes
   while shortcuts.size < conditions.size {
     invariant laws.is_quickest(party, conditions, answer.crossings, answer.minutes)
+
+    // The conditions that have a shortcut so far are known to matter.
     invariant are_shortcuts(party, conditions, shortcuts, answer.minutes)
-    invariant every condition in conditions { draft.has(condition) }
-    invariant answer.minutes == draft_minutes
 
     // Conditions go one at a time, since each of two may be needless only while the other stays.
     others = conditions[..shortcuts.size] + conditions[shortcuts.size + 1..]

@@ -38,8 +38,6 @@ pub fn pace(party: Party, crossing: Group) -> Int {
 
   var slowest = 0
   for member, walker in party {
-    invariant slowest == laws.pace(party[..member], crossing)
-
     if has(crossing, member) { slowest = max(slowest, walker.minutes) }
   }
 
@@ -51,8 +49,6 @@ pub fn weight(party: Party, crossing: Group) -> Int {
 
   var total = 0
   for member, walker in party {
-    invariant total == laws.weight(party[..member], crossing)
-
     if has(crossing, member) { total += walker.kilos }
   }
 

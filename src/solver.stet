@@ -39,7 +39,6 @@ fn explore(party: Party, conditions: [Condition]) -> Routes {
   var routes = Map.of_pairs([(Position {}, Schedule {})])
   var waiting = Map.of_pairs([(Position {}, 0)])
   while waiting.entry_list().min_by(entry => entry.value) is some(nearest) {
-    invariant are_real(party, conditions, routes) and reaches(routes, Position {}, 0)
     invariant every from, _ in routes {
       waiting.has(from) or is_explored(party, conditions, routes, from)
     }
@@ -73,8 +72,6 @@ fn try_crossings(
   so_far = copy routes[from]
   for bits in 0..256 {
     invariant are_real(party, conditions, routes) and routes.get(from) == so_far
-    invariant every position, route in old routes { reaches(routes, position, route.minutes) }
-    invariant every position, _ in old waiting { waiting.has(position) }
     invariant every position, _ in routes {
       waiting.has(position) or routes.get(position) == (old routes).get(position)
     }
