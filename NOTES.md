@@ -17,3 +17,17 @@
 6. The sheet tells the riddle that was solved: its sentences are all that a solver needs, and its
    comic strip shows the answer.
 7. The same riddle number and party size give the same sheet.
+
+## Other rules
+- Any number of people may go either way with the rope, unless a condition says otherwise. A limit on
+  people or on weight is a condition like any other, and is left out if it makes no difference.
+- The rules about companions apply on the banks and not on the bridge. They apply as soon as a group
+  arrives, even if someone is about to turn straight back.
+- Weights are only given if a weight limit is kept.
+- Walking times are different whole minutes from 1 to 20, and names have different initials.
+- Riddles in which sending back the fastest is merely slower are preferred to those in which it
+  can't work, since they're more tempting.
+- If several schedules are quickest, the sheet shows one of them.
+- Below the answer, the sheet says how long it takes if the fastest always goes back, and how long
+  without each rule.
+- `--out` replaces a file that's already there.
