@@ -80,8 +80,8 @@ pub fn Story.text(self) -> Text {
 fn opening(party: Party, place: Str) -> Text {
   "At dusk, {small_numbers[party.size]} scouts reach {place}, and camp is on the other side. "
     + "Nobody may cross the old bridge without a safety rope, and they have only one. It can't be "
-    + "thrown, so someone has to carry it back. A group can share the rope, but goes at the pace "
-    + "of its slowest member."
+    + "thrown, so someone has to carry it back. A group can share the rope in either direction, "
+    + "but goes at the pace of its slowest member."
 }
 
 // Weights are left out unless a rule needs them.
