@@ -16,7 +16,8 @@
 5. Always sending back the fastest walker doesn't reach the stated total.
 6. The sheet tells the riddle that was solved: its sentences are all that a solver needs, and its
    comic strip shows the answer.
-7. The same riddle number and party size give the same sheet.
+7. The same riddle number and party size give the same sheet, and every later release makes the same
+   riddle from them.
 
 ## Other rules
 - Any number of people may go either way with the rope, unless a condition says otherwise. A limit on

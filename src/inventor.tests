@@ -22,6 +22,24 @@ test "an invented riddle has a load limit, companions, and walkers who can be to
   expect made.conditions.any(condition => condition is :max_people(_) | :max_kilos(_))
 }
 
+// Leaves out the wording, which may change from one release to the next.
+fn outline(number: Int, size: PartySize) -> Text {
+  made = invent(number, size).puzzle
+  walkers = made.party.map(walker => "{walker.name} {walker.minutes} {walker.kilos}").join(", ")
+  "{walkers}; {made.conditions}; {made.answer.minutes}"
+}
+
+// Each line has a number, a party size and the outline of the riddle that the first release made.
+// Those numbers may be on paper by now, so if this fails, mend the code and leave the file alone.
+const printed: [u8] = embed "golden/riddles.txt"
+
+test "a number that has been printed still makes its riddle" {
+  set_time_limit(120s)
+  line = printed.utf8_lossy().lines().map(row => Text(row))[each(0..25)]
+  [number, size, ..] = line.words().filter_map(word => word.to_int()) else panic("two numbers")
+  expect "{number} {size} {outline(number, size)}" == line
+}
+
 test "a number always gives the same riddle, and other numbers give others" {
   expect invent(7, 5).puzzle.party == invent(7, 5).puzzle.party
 
