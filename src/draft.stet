@@ -1,4 +1,7 @@
 // Makes up parties and conditions at random, with no thought for whether they make a good riddle.
+//
+// A number has to make the same riddle in every release. So keep to `below`, `float` and `sample`,
+// whose results `random` promises not to change. It doesn't promise that of `between` or `chance`.
 import random { Rng }
 import ./riddle { Condition, Party, Walker }
 
@@ -40,7 +43,7 @@ pub fn party(edit rng: Rng, size: PartySize) -> Party {
   var walkers = List<Walker>()
   for member, row in rng.sample(names, size) {
     name = row[rng.below(row.size)]
-    walkers.push(Walker { name, minutes: times[member], kilos: 5 * rng.between(6, 16) })
+    walkers.push(Walker { name, minutes: times[member], kilos: 30 + 5 * rng.below(11) })
   }
 
   walkers
@@ -52,7 +55,7 @@ pub fn conditions(edit rng: Rng, walkers: Party, bridge: Bridge) -> List<Conditi
 
   // A limit near what the heaviest and the lightest weigh together rules out some groups, not all.
   kilos = walkers.map(walker => Int(walker.kilos)).sorted()
-  kilo_limit = kilos[kilos.size - 1] + kilos[0] + 5 * rng.between(-2, 8)
+  kilo_limit = kilos[kilos.size - 1] + kilos[0] - 10 + 5 * rng.below(11)
   people_limit = if rng.below(9) < walkers.size - 3 { 3 } else { 2 }
   var drawn: List<Condition> = match bridge {
     :counts_people => [:max_people(people_limit)]
@@ -67,7 +70,7 @@ pub fn conditions(edit rng: Rng, walkers: Party, bridge: Bridge) -> List<Conditi
     if pairs.has((a, b)) { continue }
     pairs.add((a, b))
     drawn.push(
-      if rng.chance(0.5) {
+      if rng.float() < 0.5 {
         :never_alone_together(a, b)
       } else {
         :never_without(a, b, minder: trio[2])

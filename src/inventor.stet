@@ -38,7 +38,7 @@ fn Trap.of(take solved: Puzzle) -> Trap? {
   Trap { puzzle: solved, fastest, tempting }
 }
 
-pub fn invent(number: Int, size: PartySize) -> Trap {
+pub fn invent(number: Int, size: PartySize) -> Trap uses nothing {
   var rng = random.stream(number, size)
   bridge = Bridge.all[rng.below(Bridge.all.size)]
   var shortlist = List<Trap>()

@@ -18,7 +18,7 @@ const faint = "#655c78"
 // The page grows downward, and `bottom` is where the next thing goes.
 type Page { parts: List<Html> = [], bottom: Int = margin }
 
-pub fn draw(puzzle: Puzzle, told: Story) -> Text {
+pub fn draw(puzzle: Puzzle, told: Story) -> Text uses nothing {
   var page = Page {}
   page.add_riddle(puzzle, told)
   page.add_fold()

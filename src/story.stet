@@ -40,7 +40,7 @@ pub data Story {
   remarks: List<Text>,
 }
 
-pub fn tell(number: Int, trap: Trap) -> Story {
+pub fn tell(number: Int, trap: Trap) -> Story uses nothing {
   // The words have their own random stream, so that rewording never changes a number's riddle.
   var rng = random.stream(number, 100 + trap.puzzle.party.size)
   puzzle = trap.puzzle
