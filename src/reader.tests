@@ -1,10 +1,15 @@
 // Reads a riddle from its sentences alone, as a scout would, and judges the answer by the model.
+//
+// One wrong word makes it another riddle, so each sentence has to be exactly one that's written
+// here. They say what the model does, and are kept apart from the story's on purpose.
 import ./model { Puzzle, Rule }
 
 // The numbered sentences are given without their numbers.
 pub data Reading {
+  opening: Text,
   introductions: Text,
   rules: List<Text>,
+  closing: List<Text>,  // What's between the rules and the answer.
   verdict: Text,
   steps: List<Text>,
   remarks: List<Text>,
@@ -31,16 +36,36 @@ fn figures_in(sentence: Str) -> Map<Text, Int> {
 }
 
 fn read_rule(sentence: Str) -> Rule {
-  match words_of(sentence)[..] {
-    ["The", "bridge", "holds", "at", "most", "two", "people", ..] => :people(2)
-    ["The", "bridge", "holds", "at", "most", "three", "people", ..] => :people(3)
-    ["The", "bridge", "bears", "at", "most", kilos, "kg", ..] =>
+  // A pair's names are followed by a reason, which is only there for fun.
+  (reason, ruling) = sentence.cut_text(", so they ")
+  match (words_of(reason)[..], words_of(ruling else "")[..]) {
+    (["The", "bridge", "holds", "at", "most", count, "people", "at", "a", "time"], []) =>
+      :people(counting.find(count) else panic("a number in words"))
+    (["The", "bridge", "bears", "at", "most", kilos, "kg", "at", "a", "time"], []) =>
       :load(kilos.to_int() else panic("a number"))
-    [a, "and", b, .., "can't", "be", "the", "only", "two", "on", "a", "bank"] => :not_alone(a, b)
-    [a, "and", b, .., "same", "bank", "unless", minder, "is", "there", "too"] =>
-      :minded(a, b, minder)
+    ([a, "and", b, ..], ["can't", "be", "the", "only", "two", "on", "a", "bank"]) =>
+      :not_alone(a, b)
+    (
+      [a, "and", b, ..],
+      ["can't", "be", "on", "the", "same", "bank", "unless", minder, "is", "there", "too"],
+    ) => :minded(a, b, minder)
     else => panic("a rule that can't be understood: {sentence}")
   }
+}
+
+const counting: List<Text> = ["no", "one", "two", "three", "four", "five", "six", "seven", "eight"]
+
+fn in_minutes(count: Int) -> Text {
+  if count == 1 { "1 minute" } else { "{count} minutes" }
+}
+
+fn in_a_list(items: [Text]) -> Text {
+  var list = copy items[0]
+  for at in 1..items.size {
+    list += (if at == items.size - 1 { " and " } else { ", " }) + items[at]
+  }
+
+  list
 }
 
 pub fn Reading.puzzle(self) -> Puzzle {
@@ -57,28 +82,82 @@ pub fn Reading.schedule(self) -> List<List<Text>> {
   @steps.map(step => words_of(step).filter(word => walkers.has(word)))
 }
 
+// Returns the name of the place where the riddle is set.
+pub fn Reading.place(self) -> Text {
+  rest = @opening.cut_text(" scouts reach ").1 else panic("the scouts reach somewhere")
+  rest.cut(',').0
+}
+
 pub fn Reading.check(self) {
+  @check_premises()
+  @check_introductions()
+  @check_answer()
+  @check_remarks()
+}
+
+// These are what the model takes for granted in every riddle.
+fn Reading.check_premises(self) {
+  expect @opening.split_text(". ").map(sentence => Text(sentence)) == [
+    "At dusk, {counting[@puzzle().minutes.size]} scouts reach {@place()}, and camp is on the other side",
+    "Nobody may cross the old bridge without a safety rope, and they have only one",
+    "It can't be thrown, so someone has to carry it back",
+    "A group can share the rope in either direction, but goes at the pace of its slowest member.",
+  ]
+
+  expect @closing == [
+    "The rules hold on both banks after every crossing, even if someone is about to turn straight back.",
+    "How quickly can everyone get across?",
+  ]
+}
+
+fn Reading.check_introductions(self) {
   puzzle = @puzzle()
-  total = number_in(@verdict) else panic("the verdict has a time")
-  expect puzzle.best_time() == total
-  expect puzzle.time_of(@schedule()) == total
-  expect puzzle.kilos.is_empty() != puzzle.rules.any(rule => rule is :load(_))
-  for at, walkers in @schedule() {
-    expect number_in(@steps[at]) == walkers.map(name => puzzle.minutes[name]).max()
-    expect @steps[at].contains(" back ") == (at % 2 == 1)
+  names = puzzle.minutes.keys()
+  (lead, others) = (names[0], names[1..])
+  var expected = in_a_list(
+    ["{lead} can cross in {in_minutes(puzzle.minutes[lead])}"]
+      + others.map(name => "{name} in {puzzle.minutes[name]}")
+  )
+
+  if puzzle.rules.any(rule => rule is :load(_)) {
+    expected += ". With packs on, " + in_a_list(
+      ["{lead} weighs {puzzle.kilos[lead]} kg"]
+        + others.map(name => "{name} {puzzle.kilos[name]} kg")
+    )
   }
 
+  expect @introductions == "{expected}."
+}
+
+fn Reading.total(self) -> Int { number_in(@verdict) else panic("the verdict has a time") }
+
+fn Reading.check_answer(self) {
+  puzzle = @puzzle()
+  expect @verdict == "The answer: {@total()} minutes"
+  expect puzzle.best_time() == @total()
+  expect puzzle.time_of(@schedule()) == @total()
+  for at, walkers in @schedule() {
+    pace = walkers.map(name => puzzle.minutes[name]).max() else panic("somebody crosses")
+    (over, back) = if walkers.size == 1 { ("crosses", "goes back") } else { ("cross", "go back") }
+    action = if at % 2 == 0 { over } else { back }
+    expect @steps[at] == "{in_a_list(walkers)} {action} in {in_minutes(pace)}."
+  }
+}
+
+fn Reading.check_remarks(self) {
+  puzzle = @puzzle()
   fastest = puzzle.minutes.keys().min_by(name => puzzle.minutes[name]) else panic("a walker")
   tempting = Puzzle { ..puzzle, rules: puzzle.rules + [:goes_back(fastest)] }.best_time()
-  expect @remarks[0].starts_with("Always sending back {fastest},")
-  expect number_in(@remarks[0]) == tempting and tempting != total
+  outcome = tempting.map(time => "takes {time} minutes at best") else "never gets everyone across"
+  expect tempting != @total()
+  expect @remarks[0] == "Always sending back {fastest}, the fastest walker, {outcome}."
 
   expect @remarks.size == 1 + puzzle.rules.size
   for at in 0..puzzle.rules.size {
     var relaxed = copy puzzle
     _ = relaxed.rules.remove(at)
     sooner = relaxed.best_time() else panic("it has an answer")
-    expect sooner < total
+    expect sooner < @total()
     expect @remarks[1 + at] == "Without rule {at + 1}, they could do it in {sooner} minutes."
   }
 }

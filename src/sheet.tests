@@ -55,8 +55,10 @@ fn check_sheet(number: Int, size: draft.PartySize) {
   }
 
   reading = Reading {
+    opening: paragraphs[0],
     introductions: paragraphs[1],
     rules: paragraphs[2..asked - 1],
+    closing: paragraphs[asked - 1..asked + 1],
     verdict: paragraphs[asked + 1],
     steps,
     remarks: paragraphs[asked + 2..],

@@ -1,3 +1,4 @@
+import ./draft { PartySize }
 import ./examples
 import ./reader { Reading }
 
@@ -10,21 +11,33 @@ fn unnumbered(paragraph: Str) -> List<Text> {
   sentences
 }
 
-test "a reader who has only the text finds the same answer" (number: Int) {
-  set_time_limit(120s)
-  text = tell(number, inventor.invent(number, 4 + number.floor_mod(2))).text()
-  [_, _, introductions, rules, _, _, verdict, steps, remarks] = text.split_text("\n\n")
-      .list()[..] else {
-    panic("the text has nine paragraphs")
+fn check_text(number: Int, size: PartySize) {
+  text = tell(number, inventor.invent(number, size)).text()
+  paragraphs = text.split_text("\n\n").map(paragraph => Text(paragraph))
+  expect paragraphs.size == 9
+  reading = Reading {
+    opening: paragraphs[1],
+    introductions: paragraphs[2],
+    rules: unnumbered(paragraphs[3]),
+    closing: paragraphs[4..6],
+    verdict: paragraphs[6],
+    steps: unnumbered(paragraphs[7]),
+    remarks: paragraphs[8].lines().map(line => Text(line)),
   }
 
-  Reading {
-    introductions,
-    rules: unnumbered(rules),
-    verdict,
-    steps: unnumbered(steps),
-    remarks: remarks.lines().map(line => Text(line)),
-  }.check()
+  reading.check()
+  expect reading.puzzle().minutes.size == size
+  expect paragraphs[0] == "The Bridge at {reading.place()} (Riddle {number} for {size} walkers)"
+}
+
+test "a reader who has only the text finds the same answer" (number: Int) {
+  set_time_limit(120s)
+  check_text(number, 4 + number.floor_mod(2))
+}
+
+test "the text says so if sending back the fastest can't work at all" {
+  expect inventor.invent(3, 5).tempting is none
+  check_text(3, 5)
 }
 
 test "steps agree in number" {
