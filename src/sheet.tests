@@ -1,31 +1,28 @@
-import ./reader { Reading }
+import ./draft { PartySize }
 import ./inventor
-import ./draft
+import ./reader { Reading }
+import ./svg { Box, Element }
 
-// Returns each piece of `svg` that's between these two marks.
-fn between(svg: Str, opening: Str, closing: Str) -> List<Text> {
-  svg.split_text(opening).list()[1..].map(rest => Text(rest.cut_text(closing).0))
+fn sheet_for(number: Int, size: PartySize) -> Element {
+  trap = inventor.invent(number, size)
+  svg.read(draw(trap.puzzle, story.tell(number, trap)))
 }
 
-fn lines_in(svg: Str) -> List<Text> {
-  between(svg, "<text ", "</text>").map(line => {
-    (line.cut('>').1 else panic("the tag ends")).replace("&#39;", "'")
-  })
+fn paragraphs_in(sheet: Element) -> List<Text> {
+  sheet.of_class("paragraph").map(paragraph => paragraph.lines().join(" "))
 }
 
-fn paragraphs_in(svg: Str) -> List<Text> {
-  between(svg, "<g class=\"paragraph\">", "</g>").map(lines => lines_in(lines).join(" "))
-}
+fn name_of(scout: Element) -> Text { scout.of_tag("title")[0].text }
 
 test "the sheet has every sentence of the riddle, and labels each walker" {
   (number, size) = (each(0..3), each(4..=8))
   trap = inventor.invent(number, size)
   told = story.tell(number, trap)
-  svg = draw(trap.puzzle, told)
+  sheet = svg.read(draw(trap.puzzle, told))
   riddle = told.setting + told.rules + [story.both_banks, story.question]
-  expect paragraphs_in(svg).starts_with(riddle)
+  expect paragraphs_in(sheet).starts_with(riddle)
 
-  lines = lines_in(svg).join("|")
+  lines = sheet.lines().join("|")
   expect lines.contains(" kg") == trap.puzzle.has_kilo_limit()
   for walker in trap.puzzle.party {
     weight = if trap.puzzle.has_kilo_limit() { "|{walker.kilos} kg" } else { "" }
@@ -34,27 +31,25 @@ test "the sheet has every sentence of the riddle, and labels each walker" {
 }
 
 // Returns the names of the scouts who are drawn in a panel between these distances from its left.
-fn scouts_in(panel: Str, left: Int, right: Int) -> List<Text> {
-  between(panel, "class=\"scout\" transform=\"translate(", "</title>")
-    .filter(scout => left <= (scout.cut(' ').0.to_int() else panic("a number")) < right)
-    .map(scout => Text(scout.cut_last('>').1 else panic("a name")))
+fn scouts_in(panel: Element, left: F64, right: F64) -> List<Text> {
+  edge = panel.box().left
+  panel.of_class("scout")
+    .filter(scout => left <= scout.box().middle() - edge < right)
+    .map(name_of)
     .sorted()
 }
 
-// Solves the riddle from the sheet's sentences, and follows the answer through its pictures.
-fn check_sheet(number: Int, size: draft.PartySize) {
-  trap = inventor.invent(number, size)
-  svg = draw(trap.puzzle, story.tell(number, trap))
-  paragraphs = paragraphs_in(svg)
+fn reading_of(sheet: Element) -> Reading {
+  paragraphs = paragraphs_in(sheet)
   asked = paragraphs.find(story.question) else panic("there's a question")
-  panels = between(svg, "class=\"panel\"", "class=\"paragraph\"")
+  panels = sheet.of_class("panel")
   var steps = List<Text>()
   for at, panel in panels[..panels.size - 1] {
-    caption = lines_in(panel).last_items(2)[0]
+    caption = panel.lines().last_items(2)[0]
     steps.push(caption.strip_prefix("{at + 1}. ") else panic("panels are numbered in order"))
   }
 
-  reading = Reading {
+  Reading {
     opening: paragraphs[0],
     introductions: paragraphs[1],
     rules: paragraphs[2..asked - 1],
@@ -63,9 +58,15 @@ fn check_sheet(number: Int, size: draft.PartySize) {
     steps,
     remarks: paragraphs[asked + 2..],
   }
+}
 
+// Solves the riddle from the sheet's sentences, and follows the answer through its pictures.
+fn check_sheet(number: Int, size: PartySize) {
+  sheet = sheet_for(number, size)
+  reading = reading_of(sheet)
   reading.check()
 
+  panels = sheet.of_class("panel")
   times = reading.puzzle().minutes
   var near = times.keys().sorted(), far = List<Text>(), elapsed = 0
   for at, walkers in reading.schedule() {
@@ -73,16 +74,17 @@ fn check_sheet(number: Int, size: draft.PartySize) {
     near.retain(name => not walkers.has(name))
     far.retain(name => not walkers.has(name))
     elapsed += walkers.map(name => times[name]).max() else panic("somebody crosses")
-    expect scouts_in(panel, 0, 148) == near
-    expect scouts_in(panel, 148, 302) == walkers.sorted()
-    expect scouts_in(panel, 302, 450) == far.sorted()
-    expect lines_in(panel).last() == "Total: {elapsed} min"
-    expect panel.count("class=\"rope\"") == 1
-    expect panel.contains(if at % 2 == 0 { " 222h42" } else { " 222h-42" })  // The arrow's shaft.
+    expect scouts_in(panel, 0.0, 148.0) == near
+    expect scouts_in(panel, 148.0, 302.0) == walkers.sorted()
+    expect scouts_in(panel, 302.0, 450.0) == far.sorted()
+    expect panel.lines().last() == "Total: {elapsed} min"
+    expect panel.of_class("rope").size == 1
+    shaft = if at % 2 == 0 { " 222h42" } else { " 222h-42" }
+    expect panel.of_class("arrow")[0].attributes["d"].contains(shaft)
     if at % 2 == 0 { far += walkers } else { near = (near + walkers).sorted() }
   }
 
-  expect scouts_in(panels[panels.size - 1], 130, 450) == times.keys().sorted()
+  expect scouts_in(panels[panels.size - 1], 130.0, 450.0) == times.keys().sorted()
 }
 
 test "a reader who has only the sheet finds the same answer, and sees it in the comic" (
