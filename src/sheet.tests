@@ -98,3 +98,73 @@ test "the same goes for large parties" {
   set_time_limit(120s)
   check_sheet(each(0..4), each(6..=8))
 }
+
+const samples: List<(Int, PartySize)> = [
+  (0, 4),
+  (1, 6),
+  (2, 7),
+  (101, 4),              // A group goes back.
+  (157, 5),              // It has five rules.
+  (267, 5),              // Four cross together.
+  (194, 8),              // It takes 15 crossings.
+  (Int.min_value(), 8),  // Its label is the longest.
+]
+
+fn sample_sheet() -> Element {
+  (number, size) = samples[each(0..samples.size)]
+  sheet_for(number, size)
+}
+
+fn banner_of(sheet: Element) -> Element {
+  sheet.children.first_where(part => part.tag == "g") else panic("there's a banner")
+}
+
+// Returns the last of a scout's rectangles, which is painted over their pack.
+fn shirt_of(scout: Element) -> Element { scout.of_tag("rect").last() else panic("a shirt") }
+
+test "a scout wears their own initial, and the same color in every picture" {
+  set_time_limit(120s)
+  sheet = sample_sheet()
+  var colors = Map<Text, Text>()
+  for scout in sheet.of_class("scout") {
+    (name, shirt, initial) = (name_of(scout), shirt_of(scout), scout.of_tag("text")[0])
+    color = shirt.attributes["fill"]
+    expect scout.lines() == [Text(name[..1])]
+    expect shirt.box().holds(initial.box()) and initial.attributes["fill"] != color
+    expect colors.get_or_insert(name, color) == color
+  }
+
+  expect Set.of(colors.values()).size == colors.size
+  expect Set.of(colors.keys().map(name => name[0])).size == colors.size
+}
+
+test "no scout stands in front of another's initial" {
+  set_time_limit(120s)
+  scouts = sample_sheet().of_class("scout")
+  boxes = scouts.map(scout => scout.box())
+  for at, scout in scouts {
+    initial = scout.of_tag("text")[0].box()
+    expect not boxes[at + 1..].any(box => box.overlaps(initial))
+  }
+}
+
+test "each scout in the banner stands above their own name and figures" {
+  set_time_limit(120s)
+  sheet = sample_sheet()
+  (banner, riddle) = (banner_of(sheet), reading_of(sheet).puzzle())
+  expect banner.of_class("scout").map(name_of) == riddle.minutes.keys()
+  for scout in banner.of_class("scout") {
+    (name, box) = (name_of(scout), scout.box())
+    below = banner.of_tag("text")
+      .filter(line => line.box().top > box.bottom and box.left < line.box().middle() < box.right)
+    weight: List<Text> = if riddle.kilos.get(name) is some(kilos) { ["{kilos} kg"] } else { [] }
+    expect below.map(line => line.text) == [name, "{riddle.minutes[name]} min"] + weight
+  }
+}
+
+test "the banner names the place, and what it takes to make the riddle again" {
+  (number, size) = each((12, 4), (-7, 6))
+  sheet = sheet_for(number, size)
+  expect banner_of(sheet).lines().first_items(2)
+    == ["The Bridge at {reading_of(sheet).place()}", "Riddle {number} for {size} walkers"]
+}
