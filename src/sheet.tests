@@ -168,3 +168,72 @@ test "the banner names the place, and what it takes to make the riddle again" {
   expect banner_of(sheet).lines().first_items(2)
     == ["The Bridge at {reading_of(sheet).place()}", "Riddle {number} for {size} walkers"]
 }
+
+test "the fold has all of the riddle above it, and all of the answer below" {
+  set_time_limit(120s)
+  sheet = sample_sheet()
+  folds = sheet.children.filter(part => part.attributes.has("stroke-dasharray"))
+  expect folds.size == 1
+  fold = folds[0].box()
+  expect fold == Box { left: 0.0, top: fold.top, right: sheet.number("width"), bottom: fold.top }
+
+  told = reading_of(sheet)
+  var riddle = banner_of(sheet).lines() + [told.opening, told.introductions]
+  for at, rule in told.rules { riddle += ["{at + 1}.", rule] }
+  riddle += told.closing + ["Fold here to hide the answer"]
+  above = sheet.of_tag("text").filter(line => line.box().top < fold.top)
+  expect above.map(line => line.text).join(" ") == riddle.join(" ")
+  expect above.all(line => line.box().bottom < fold.top)
+  expect banner_of(sheet).box().bottom < fold.top
+  expect sheet.of_class("panel").all(panel => panel.box().top > fold.top)
+
+  // A browser shows the file's title however it's folded.
+  expect sheet.children.filter(part => part.tag == "title").map(title => title.text) == [riddle[0]]
+}
+
+// Returns all that's painted on top of the paper, in order.
+fn contents_of(sheet: Element) -> List<Element> {
+  [title, defs, paper] = sheet.children[..3] else panic("there are three")
+  expect [title.tag, defs.tag, paper.tag] == ["title", "defs", "rect"]
+  sheet.children[3..]
+}
+
+test "nothing is cut off by the edge of the sheet" {
+  set_time_limit(120s)
+  sheet = sample_sheet()
+  (width, height) = (sheet.number("width"), sheet.number("height"))
+  page = Box { left: 0.0, top: 0.0, right: width, bottom: height }
+  expect sheet.tag == "svg" and sheet.attributes["xmlns"] == "http://www.w3.org/2000/svg"
+  expect sheet.attributes["viewBox"] == "0 0 {width} {height}"
+  expect sheet.children[2].box() == page
+  expect contents_of(sheet).all(part => page.holds(part.box()))
+}
+
+test "the sheet reads across and down, and no part of it covers another" {
+  set_time_limit(120s)
+  boxes = contents_of(sample_sheet())
+    .flat_map(part => if part.is_a("paragraph") { part.children } else { [part] })
+    .map(part => part.box())
+  for at, box in boxes {
+    for later in boxes[at + 1..] {
+      is_beside = later.left >= box.right and later.top == box.top
+      expect later.top >= box.bottom or is_beside
+    }
+  }
+}
+
+test "each picture keeps inside its frame, and its words cover no scout or other words" {
+  set_time_limit(120s)
+  sheet = sample_sheet()
+  for picture in [banner_of(sheet)] + sheet.of_class("panel") {
+    frame = picture.children.last() else panic("there's a frame")
+    expect frame.tag == "rect" and frame.attributes["fill"] == "none"
+    expect frame.box() == picture.box()
+
+    var taken = picture.of_class("scout").map(scout => scout.box())
+    for line in picture.children.filter(part => part.tag == "text") {
+      expect not taken.any(box => box.overlaps(line.box()))
+      taken.push(line.box())
+    }
+  }
+}
