@@ -39,6 +39,22 @@ fn scouts_in(panel: Element, left: F64, right: F64) -> List<Text> {
     .sorted()
 }
 
+// The one rope touches all who are crossing, and nobody else.
+fn check_rope(panel: Element, walkers: [Text]) {
+  ropes = panel.of_class("rope")
+  expect ropes.size == 1
+  holders = panel.of_class("scout").filter(scout => scout.box().overlaps(ropes[0].box()))
+  expect holders.map(name_of).sorted() == walkers.sorted()
+}
+
+// An arrow has one corner at its tip, and two at its tail.
+fn points_right(arrow: Element) -> Bool {
+  box = arrow.box()
+  ends = [box.left, box.right].map(x => arrow.points.count(corner => corner.x == x))
+  expect ends.sorted() == [1, 2]
+  ends[1] == 1
+}
+
 fn reading_of(sheet: Element) -> Reading {
   paragraphs = paragraphs_in(sheet)
   asked = paragraphs.find(story.question) else panic("there's a question")
@@ -78,13 +94,14 @@ fn check_sheet(number: Int, size: PartySize) {
     expect scouts_in(panel, 148.0, 302.0) == walkers.sorted()
     expect scouts_in(panel, 302.0, 450.0) == far.sorted()
     expect panel.lines().last() == "Total: {elapsed} min"
-    expect panel.of_class("rope").size == 1
-    shaft = if at % 2 == 0 { " 222h42" } else { " 222h-42" }
-    expect panel.of_class("arrow")[0].attributes["d"].contains(shaft)
+    check_rope(panel, walkers)
+    expect points_right(panel.of_class("arrow")[0]) == (at % 2 == 0)
     if at % 2 == 0 { far += walkers } else { near = (near + walkers).sorted() }
   }
 
-  expect scouts_in(panels[panels.size - 1], 130.0, 450.0) == times.keys().sorted()
+  campfire = panels[panels.size - 1]
+  expect scouts_in(campfire, 130.0, 450.0) == times.keys().sorted()
+  expect campfire.lines().last_items(2) == ["Everyone is across!", "Total: {elapsed} min"]
 }
 
 test "a reader who has only the sheet finds the same answer, and sees it in the comic" (
@@ -103,7 +120,7 @@ const samples: List<(Int, PartySize)> = [
   (0, 4),
   (1, 6),
   (2, 7),
-  (101, 4),              // A group goes back.
+  (101, 4),              // A group goes back, a load is full and a minder speaks up.
   (157, 5),              // It has five rules.
   (267, 5),              // Four cross together.
   (194, 8),              // It takes 15 crossings.
@@ -235,5 +252,54 @@ test "each picture keeps inside its frame, and its words cover no scout or other
       expect not taken.any(box => box.overlaps(line.box()))
       taken.push(line.box())
     }
+  }
+}
+
+// Returns the scout at the tip of a panel's speech bubble, and what they say.
+fn speech_in(panel: Element) -> (Text, Text)? {
+  at = try panel.children.find_where(
+    part => part.attributes.get("fill") == "#fff" and part.tag == "g"
+  )
+  (balloon, tail, words) =
+    (panel.children[at].children[0], panel.children[at].children[1], panel.children[at + 1])
+  scouts = panel.of_class("scout")
+  expect balloon.box().holds(words.box())
+  expect not scouts.any(scout => scout.box().overlaps(panel.children[at].box()))
+
+  tip = tail.points[1]
+  below_tip = Box { left: tip.x, top: tip.y, right: tip.x, bottom: tip.y + 10.0 }
+  speakers = scouts.filter(scout => scout.box().overlaps(below_tip))
+  expect speakers.size == 1
+  (name_of(speakers[0]), words.text)
+}
+
+test "what a scout says is true of that scout and that crossing" {
+  set_time_limit(120s)
+  sheet = sample_sheet()
+  (reading, panels) = (reading_of(sheet), sheet.of_class("panel"))
+  (riddle, schedule) = (reading.puzzle(), reading.schedule())
+  expect speech_in(panels[0]) is not none
+  for at, walkers in schedule {
+    (speaker, words) = speech_in(panels[at]) else continue
+    (is_crossing, is_back) = (walkers.has(speaker), at % 2 == 1)
+    banks = [scouts_in(panels[at], 0.0, 148.0), scouts_in(panels[at], 302.0, 450.0)]
+    is_true = match words.trim_suffix("!").words().list()[..] {
+      ["Behave,", a, "and", b] => riddle.rules.has(:minded(a, b, speaker))
+        and banks.any(bank => bank.has(a) and bank.has(b) and bank.has(speaker))
+      ["Exactly", kilos, "kg.", ..] => {
+        load = walkers.sum(name => riddle.kilos[name])
+        is_crossing and kilos == "{load}" and riddle.rules.has(:load(load))
+      }
+      ["Me?", "I'm", "not", "the", "fastest"] =>
+        is_crossing and is_back and riddle.minutes[speaker] != riddle.minutes.values().min()
+      ["Slow", "down,", name] =>
+        is_crossing and walkers.has(name) and riddle.minutes[name] < riddle.minutes[speaker]
+      ["Yes,", "I'm", "going", "back", "too"] => is_crossing and is_back and walkers.size > 1
+      ["Rope", "coming", "back"] => is_crossing and is_back
+      ["I", "can", "smell", "the", "campfire"] => is_crossing and at == schedule.size - 1
+      else => is_crossing
+    }
+
+    expect is_true
   }
 }
