@@ -34,14 +34,54 @@ const names: List<List<Text>> = [
 // Which load limits a draft has.
 pub type Bridge = counts_people | counts_kilos | counts_both
 
-// Returns walkers with different times, the fastest first. The times are small enough to add up by
-// a campfire.
+// The times are small enough to add up by a campfire, and no two walkers share a time or an
+// initial.
+pub spec fn suits_a_campfire(walkers: [Walker]) -> Bool {
+  (every walker in walkers { 1 <= walker.minutes <= 20 })
+    and walkers.all_distinct(walker => walker.minutes)
+    and walkers.all_distinct(walker => walker.name.get(0))
+}
+
+// A rule about companions has to name different people, who are all in the party.
+pub spec fn makes_sense(condition: Condition, party_size: Int) -> Bool {
+  match condition {
+    :max_people(_) | :max_kilos(_) => true
+    :never_alone_together(a, b) => a < b < party_size
+    :never_without(a, b, minder) =>
+      a < b < party_size and minder < party_size and minder != a and minder != b
+    :on_every_trip_back(_) => false
+  }
+}
+
+// Returns the walkers in order, the fastest first.
 pub fn party(edit rng: Rng, size: PartySize) -> Party {
+  claim result.size == size
+  claim suits_a_campfire(result)
+  claim every at in 1..result.size { result[at - 1].minutes <= result[at].minutes }
+
   quick = rng.sample([1, 2, 3, 4, 5], 2)
   others = List.filled_by(18, i => 3 + i).filter(time => not quick.has(time))
-  times = (quick + rng.sample(others, size - 2)).sorted()
+  prove others.all_distinct(time => time)
+  picked = quick + rng.sample(others, size - 2)
+  prove picked.all_distinct(time => time)
+  spec unsorted = picked
+  times = picked.sorted()
+  proof permutation_distinct(times, unsorted, time => time)
+
+  prove every row in names {
+    every name in row { name.get(0) == row[0].get(0) }
+  }
+
+  prove names.all_distinct(row => row[0].get(0))
+  rows = rng.sample(names, size)
+  prove rows.all_distinct(row => row[0].get(0))
   var walkers = List<Walker>()
-  for member, row in rng.sample(names, size) {
+  for member, row in rows {
+    invariant walkers.size == member
+    invariant every at, walker in walkers {
+      walker.minutes == times[at] and walker.name.get(0) == rows[at][0].get(0)
+    }
+
     name = row[rng.below(row.size)]
     walkers.push(Walker { name, minutes: times[member], kilos: 30 + 5 * rng.below(11) })
   }
@@ -52,6 +92,7 @@ pub fn party(edit rng: Rng, size: PartySize) -> Party {
 // Returns the bridge's load limits, and then up to three pairs of awkward companions.
 pub fn conditions(edit rng: Rng, walkers: Party, bridge: Bridge) -> List<Condition> {
   require walkers.size >= 3
+  claim every condition in result { makes_sense(condition, walkers.size) }
 
   // A limit near what the heaviest and the lightest weigh together rules out some groups, not all.
   kilos = walkers.map(walker => Int(walker.kilos)).sorted()

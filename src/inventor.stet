@@ -39,6 +39,10 @@ fn Trap.of(take solved: Puzzle) -> Trap? {
 }
 
 pub fn invent(number: Int, size: PartySize) -> Trap uses nothing {
+  claim result.puzzle.party.size == size and draft.suits_a_campfire(result.puzzle.party)
+  claim every condition in result.puzzle.conditions { draft.makes_sense(condition, size) }
+  claim result.puzzle.conditions.any(is_about_companions)
+
   var rng = random.stream(number, size)
   bridge = Bridge.all[rng.below(Bridge.all.size)]
   var shortlist = List<Trap>()
