@@ -7,6 +7,10 @@
 - **What does "can't be left together" allow?** The whole party starts and ends on one bank, so two
   people can't be kept apart outright. A riddle says either that they can't be the only two on a
   bank, or that they can't share a bank unless a named third person is on it.
+- **Should a tempting plan that works always win?** It's weighed against having more conditions and
+  a shorter answer, so about 1 riddle in 500 has a plan that can't work though another of its six
+  drafts had one that's merely slower (`--walkers 6 --number 35` is one). Making it always win would
+  change those numbers' riddles, against rule 7, so it stays as it is.
 
 ## Rules that must always hold
 1. The answer gets everyone across, and the rope goes with every crossing, over and back in turn.

@@ -55,7 +55,26 @@ pub fn invent(number: Int, size: PartySize) -> Trap uses nothing {
     if Trap.of(solved) is some(trap) { shortlist.push(trap) }
   }
 
-  shortlist.max_by(appeal) else panic("the shortlist is full")
+  best_of(shortlist)
+}
+
+fn best_of(shortlist: [Trap]) -> Trap {
+  require shortlist.size > 0
+  claim any trap in shortlist { identical(trap, result) }
+  claim every other in shortlist { not is_plainly_better(other, result) }
+
+  shortlist.max_by(appeal) else panic("the shortlist isn't empty")
+}
+
+// The first is more tempting or has more conditions, and is no worse in any way.
+spec fn is_plainly_better(first: Trap, second: Trap) -> Bool {
+  (rules, other_rules) = (first.puzzle.conditions.size, second.puzzle.conditions.size)
+  (tempts, other_tempts) = (first.tempting is not none, second.tempting is not none)
+  first.puzzle.party.size == second.puzzle.party.size
+    and first.puzzle.answer.crossings.size <= second.puzzle.answer.crossings.size
+    and rules >= other_rules
+    and (tempts or not other_tempts)
+    and (rules > other_rules or tempts != other_tempts)
 }
 
 fn is_about_companions(condition: Condition) -> Bool {

@@ -22,6 +22,14 @@ test "an invented riddle has a load limit, companions, and walkers who can be to
   expect made.conditions.any(condition => condition is :max_people(_) | :max_kilos(_))
 }
 
+test "of two traps that are otherwise alike, the one whose tempting plan works is chosen" {
+  (slower, hopeless) = (invent(5, 5), invent(3, 5))
+  expect slower.tempting is not none and hopeless.tempting is none
+  expect slower.puzzle.conditions.size == hopeless.puzzle.conditions.size
+  expect slower.puzzle.answer.crossings.size == hopeless.puzzle.answer.crossings.size
+  expect best_of(each([slower, hopeless], [hopeless, slower])).puzzle.party == slower.puzzle.party
+}
+
 // Leaves out the wording, which may change from one release to the next.
 fn outline(number: Int, size: PartySize) -> Text {
   made = invent(number, size).puzzle
