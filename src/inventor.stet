@@ -3,6 +3,7 @@ import random
 import ./draft { Bridge, PartySize }
 import ./group { Member }
 import ./laws
+import ./promises
 import ./puzzle { Puzzle }
 import ./riddle { Condition }
 import ./solver { Schedule }
@@ -42,6 +43,7 @@ pub fn invent(number: Int, size: PartySize) -> Trap uses nothing {
   claim result.puzzle.party.size == size and draft.suits_a_campfire(result.puzzle.party)
   claim every condition in result.puzzle.conditions { draft.makes_sense(condition, size) }
   claim result.puzzle.conditions.any(is_about_companions)
+  claim result.puzzle.conditions.any(condition => condition is :max_people(_) | :max_kilos(_))
 
   var rng = random.stream(number, size)
   bridge = Bridge.all[rng.below(Bridge.all.size)]
@@ -55,7 +57,9 @@ pub fn invent(number: Int, size: PartySize) -> Trap uses nothing {
     if Trap.of(solved) is some(trap) { shortlist.push(trap) }
   }
 
-  best_of(shortlist)
+  best = best_of(shortlist)
+  proof promises.there_is_always_a_load_limit(best.puzzle)
+  best
 }
 
 fn best_of(shortlist: [Trap]) -> Trap {

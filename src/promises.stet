@@ -1,6 +1,8 @@
 // What must never happen to the party, said without the laws' positions and banks. Someone is
 // across if they've made an odd number of crossings. These are a check on the laws themselves.
+import ./draft
 import ./group { Group, Member }
+import ./inventor { Trap }
 import ./laws { has }
 import ./puzzle { Puzzle }
 import ./riddle { Condition, Party }
@@ -71,6 +73,80 @@ pub proof fn companions_are_never_left_together(puzzle: Puzzle, at: Size, a: Mem
   } by {
     counting_finds_everyone(so_far, member)
     only_the_party_crosses(puzzle.party, puzzle.conditions, puzzle.answer.crossings, at + 1, member)
+  }
+}
+
+// Nobody can go faster by being in a group.
+pub proof fn the_slowest_is_never_hurried(puzzle: Puzzle, at: Size, member: Member) {
+  require at < puzzle.answer.crossings.size, member < puzzle.party.size
+  require has(puzzle.answer.crossings[at], member)
+  claim laws.minutes(puzzle.party, puzzle.answer.crossings[..at + 1])
+    >= laws.minutes(puzzle.party, puzzle.answer.crossings[..at]) + puzzle.party[member].minutes
+}
+
+// The trips back are the odd-numbered crossings.
+pub proof fn sending_back_the_fastest_never_ties(trap: Trap, attempt: [Group]) {
+  require laws.solves(trap.puzzle.party, trap.puzzle.conditions, attempt)
+  require every at, crossing in attempt {
+    if at % 2 == 1 { has(crossing, trap.fastest) }
+  }
+
+  claim laws.minutes(trap.puzzle.party, attempt) > trap.puzzle.answer.minutes
+
+  // So the sheet's remark about that plan is true too.
+  claim trap.tempting is some(plan) and plan.minutes <= laws.minutes(trap.puzzle.party, attempt)
+
+  goes_back_each_time(trap.puzzle.party, trap.puzzle.conditions, attempt, trap.fastest)
+}
+
+proof fn goes_back_each_time(
+  party: Party,
+  conditions: [Condition],
+  schedule: [Group],
+  member: Member,
+) {
+  require laws.is_legal(party, conditions, schedule)
+  require every at, crossing in schedule {
+    if at % 2 == 1 { has(crossing, member) }
+  }
+
+  claim laws.is_legal(party, conditions + [:on_every_trip_back(member)], schedule)
+
+  if schedule.size > 0 {
+    goes_back_each_time(party, conditions, schedule[..schedule.size - 1], member)
+    counting_finds_everyone(schedule[..schedule.size - 1], member)
+  }
+}
+
+// Without a load limit, everyone could just cross together.
+pub proof fn there_is_always_a_load_limit(puzzle: Puzzle) {
+  require puzzle.conditions.size > 0
+  require every condition in puzzle.conditions { draft.makes_sense(condition, puzzle.party.size) }
+  require puzzle.party.size >= 3
+  claim any condition in puzzle.conditions { condition is :max_people(_) | :max_kilos(_) }
+
+  party = puzzle.party
+  everyone = group.first(party.size)
+  shortcut = puzzle.shortcuts[0]
+  prove every member: Member {
+    if member < party.size { party[member].minutes <= shortcut.minutes }
+  } by {
+    crossing_takes_time(party, shortcut.crossings, member)
+  }
+
+  prove laws.minutes(party, [everyone]) <= shortcut.minutes
+  prove not laws.solves(party, puzzle.conditions, [everyone])
+  prove not laws.may_cross(party, puzzle.conditions, laws.position_after([]), everyone)
+}
+
+proof fn crossing_takes_time(party: Party, schedule: [Group], member: Member) {
+  claim laws.minutes(party, schedule) >= 0
+  claim if member < party.size and has(laws.position_after(schedule).far_bank, member) {
+    laws.minutes(party, schedule) >= party[member].minutes
+  }
+
+  if schedule.size > 0 {
+    crossing_takes_time(party, schedule[..schedule.size - 1], member)
   }
 }
 
