@@ -1,5 +1,5 @@
 // These tests run the real main on a simulated machine.
-import server/scenarios { CommandResult, read_file, run_command }
+import server/scenarios { CommandResult, read_file, run_command, write_file }
 
 fn with_tool(scene: fn()) { scenarios.run(main, autostart: false, scene) }
 
@@ -17,6 +17,25 @@ test "it writes SVG, unless it's asked for text" with scenarios {
     expect run_command("-n 3").stdout.starts_with("<svg ")
     expect run_command("-n 3 --text").stdout
       .starts_with("The Bridge at Heron Falls (Riddle 3 for 5")
+  })
+}
+
+test "it prints the whole of the riddle that was asked for" with scenarios {
+  trap = inventor.invent(-12, 6)
+  told = story.tell(-12, trap)
+  with_tool(() => {
+    expect run_command("-n -12 -w 6") == CommandResult { stdout: sheet.draw(trap.puzzle, told) }
+    expect run_command("-n -12 -w 6 --text") == CommandResult { stdout: told.text() }
+  })
+}
+
+test "saving replaces a longer file, but a refused command leaves it alone" with scenarios {
+  with_tool(() => {
+    before = "an older riddle\n".repeat(1000)
+    write_file("riddle", before)
+    expect run_command("-w 9 -o riddle").exit_code == 2 and read_file("riddle") == before
+    expect run_command("-n 7 --text -o riddle") == CommandResult {}
+    expect read_file("riddle") == run_command("-n 7 --text").stdout
   })
 }
 
