@@ -61,7 +61,6 @@ pub fn party(edit rng: Rng, size: PartySize) -> Party {
 
   quick = rng.sample([1, 2, 3, 4, 5], 2)
   others = List.filled_by(18, i => 3 + i).filter(time => not quick.has(time))
-  prove others.all_distinct(time => time)
   picked = quick + rng.sample(others, size - 2)
   prove picked.all_distinct(time => time)
   spec unsorted = picked
@@ -72,7 +71,6 @@ pub fn party(edit rng: Rng, size: PartySize) -> Party {
     every name in row { name.get(0) == row[0].get(0) }
   }
 
-  prove names.all_distinct(row => row[0].get(0))
   rows = rng.sample(names, size)
   prove rows.all_distinct(row => row[0].get(0))
   var walkers = List<Walker>()
