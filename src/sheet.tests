@@ -124,6 +124,7 @@ const samples: List<(Int, PartySize)> = [
   (157, 5),              // It has five rules.
   (267, 5),              // Four cross together.
   (194, 8),              // It takes 15 crossings.
+  (1015, 8),             // A long bubble just clears the hats in a back row.
   (Int.min_value(), 8),  // Its label is the longest.
 ]
 
@@ -264,7 +265,9 @@ fn speech_in(panel: Element) -> (Text, Text)? {
     (panel.children[at].children[0], panel.children[at].children[1], panel.children[at + 1])
   scouts = panel.of_class("scout")
   expect balloon.box().holds(words.box())
-  expect not scouts.any(scout => scout.box().overlaps(panel.children[at].box()))
+  for part in [balloon, tail] {
+    expect not scouts.any(scout => scout.box().overlaps(part.box()))
+  }
 
   tip = tail.points[1]
   below_tip = Box { left: tip.x, top: tip.y, right: tip.x, bottom: tip.y + 10.0 }
