@@ -22,14 +22,37 @@ These hold for every riddle that the program invents, up to the point where it's
   is the true minimum too.
 - Every schedule that has the fastest walker on every trip back is slower than the answer, or doesn't
   work.
+- The party is the size that was asked for. Its walking times are different, and from 1 to 20
+  minutes, and its names have different initials.
+- There's a load limit and a rule about companions, and each such rule names different people in
+  the party.
+- The riddle that's picked from a shortlist isn't plainly worse than another on it. In particular,
+  one whose tempting plan is merely slower beats one whose plan can't work, if it has at least as
+  many conditions and no more crossings.
 
-src/laws.stet says what a legal schedule is, and src/promises.stet checks that from the walkers' side.
+The compiler also checks that inventing, telling and drawing can't read the clock, a file or a fresh
+random number.
+
+## Where the proofs stop
+- They're about calls that return, and don't rule out a panic or an endless search. Indexes and
+  arithmetic that the compiler can't prove safe are checked at run time, and no rule above rests on
+  such a check. `stet prove` lists one assumption of this kind, that the solver returns.
+- src/laws.stet says what a legal schedule is. src/promises.stet proves from the walkers' side that
+  those laws allow nothing harmful. That they forbid nothing fair, which "no schedule is quicker"
+  relies on, is only tested, against a separate plain solver.
+- Nothing is proved of the words, the pictures or the command line.
 
 ## What's only tested
-- That the sentences and the comic strip show the riddle that was solved. The tests read them back,
-  solve the riddle with a separate plain solver, and follow each scout from panel to panel.
-- That each riddle has a load limit and awkward companions, and that a number gives the same sheet
-  each time.
-- That inventing finishes. It keeps making drafts until it has six good ones, and picks the best.
+- That the sentences tell the riddle that was solved. The tests read them back word for word, apart
+  from the place's name and the companions' quirks, and solve the riddle with the plain solver.
+- That the comic strip shows the answer. The tests follow each scout and the rope from panel to
+  panel, and check the shirts' initials and colors, the arrows, the totals and the speech bubbles.
+- That the sheet is well-formed, that the fold has all of the riddle above it and all of the answer
+  below, and that no words or panels are cut off or overlap. The tests have their own strict SVG
+  reader, which measures text by Arial's letter widths and a curve by its ends.
+- That a number keeps its riddle from one release to the next. src/golden/riddles.txt records 25
+  riddles, and test/numbers.sh has checksums of the text of 500. The artwork isn't pinned.
+- That inventing finishes, and that it makes drafts until it has six good ones to pick from.
+- The options, the exit codes and saving.
 
 How the sheet looks was checked by eye. Its line breaks assume a font as wide as Arial.
