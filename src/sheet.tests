@@ -1,11 +1,11 @@
 import ./draft { PartySize }
 import ./inventor
 import ./reader { Reading }
-import ./svg { Box, Element }
+import ./svg { Box, Element, Font }
 
-fn sheet_for(number: Int, size: PartySize) -> Element {
+fn sheet_for(number: Int, size: PartySize, font: Font = :arial) -> Element {
   trap = inventor.invent(number, size)
-  svg.read(draw(trap.puzzle, story.tell(number, trap)))
+  svg.read(draw(trap.puzzle, story.tell(number, trap)), font)
 }
 
 fn paragraphs_in(sheet: Element) -> List<Text> {
@@ -225,6 +225,12 @@ test "nothing is cut off by the edge of the sheet" {
   expect sheet.attributes["viewBox"] == "0 0 {width} {height}"
   expect sheet.children[2].box() == page
   expect contents_of(sheet).all(part => page.holds(part.box()))
+}
+
+test "a long rule isn't cut off on a machine that doesn't have Arial" {
+  sheet = sheet_for(13, 4, :dejavu)
+  cut_off = sheet.of_tag("text").filter(line => line.box().right > sheet.number("width"))
+  expect cut_off.map(line => line.text) == []
 }
 
 test "the sheet reads across and down, and no part of it covers another" {

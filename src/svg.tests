@@ -58,8 +58,11 @@ const known_attributes: List<Text> = [
   "xmlns", "y", "y2",
 ]
 
+// The sheet asks for Arial. A Linux machine that has nothing like it falls back on DejaVu Sans.
+pub type Font = arial | dejavu
+
 // Panics unless the file is well-formed.
-pub fn read(file: Str) -> Element {
+pub fn read(file: Str, font: Font = :arial) -> Element {
   var open: List<(Element, Frame)> = [(Element { tag: "" }, Frame {})]
   for piece in (file.strip_prefix("<") else panic("a tag comes first")).split('<') {
     (tag, some(text)) = piece.cut('>') else panic("a tag isn't closed: {piece}")
@@ -71,7 +74,7 @@ pub fn read(file: Str) -> Element {
     if tag.starts_with("/") or tag.ends_with("/") {
       var (element, frame) = open.pop() else panic("something is open")
       if tag.starts_with("/") and tag != "/{element.tag}" { panic("<{tag}> ends {element.tag}") }
-      element.points = element.outline().map(point => frame.place(point))
+      element.points = element.outline(font).map(point => frame.place(point))
       open[open.size - 1].0.children.push(element)
     }
 
@@ -137,13 +140,13 @@ fn numbers(text: Str) -> List<F64> {
 // As in SVG, a number that's left out is 0.
 pub fn Element.number(self, name: Str) -> F64 { numbers(@attributes.get(name) else "0")[0] }
 
-fn Element.outline(self) -> List<Point> {
+fn Element.outline(self, font: Font) -> List<Point> {
   (x, y) = (@number("x") + @number("cx"), @number("y") + @number("cy"))
   match @tag[..] {
     "rect" => [Point { x, y }, Point { x: x + @number("width"), y: y + @number("height") }]
     "circle" => [-@number("r"), @number("r")].map(reach => Point { x: x + reach, y: y + reach })
     "path" => corners(@attributes["d"])
-    "text" => @text_outline(x, y)
+    "text" => @text_outline(font, x, y)
     "svg" | "g" | "title" | "defs" | "linearGradient" | "stop" => []
     else => panic("an unknown element: {@tag}")
   }
@@ -174,13 +177,9 @@ fn corners(path: Str) -> List<Point> {
 
 const letters = ascii_set_where(c => c is 'a'..='z' | 'A'..='Z')
 
-fn Element.text_outline(self, x: F64, baseline: F64) -> List<Point> {
+fn Element.text_outline(self, font: Font, x: F64, baseline: F64) -> List<Point> {
   size = @number("font-size")
-  widths = if @attributes["font-weight"] == "bold" { bold_widths } else { normal_widths }
-  width = size / 1000.0 * F64(@text.bytes.sum(letter => {
-    widths.first_where(row => row.1.bytes.has(letter))?.0 else panic("an unknown letter: {@text}")
-  }))
-
+  width = font.width(@text, size, is_bold: @attributes["font-weight"] == "bold")
   left = match @attributes["text-anchor"][..] {
     "start" => x
     "middle" => x - width / 2.0
@@ -195,8 +194,21 @@ fn Element.text_outline(self, x: F64, baseline: F64) -> List<Point> {
   ]
 }
 
-// Arial's true letter widths, in thousandths of the font's size.
-const normal_widths: List<(Int, Text)> = [
+pub fn Font.width(self, words: Str, size: F64, is_bold: Bool) -> F64 {
+  widths = match self {
+    :arial => if is_bold { arial_bold } else { arial_normal }
+    :dejavu => if is_bold { dejavu_bold } else { dejavu_normal }
+  }
+
+  size / 1000.0 * F64(words.bytes.sum(letter => {
+    widths.first_where(row => row.1.bytes.has(letter))?.0 else panic("an unknown letter: {words}")
+  }))
+}
+
+// A font's true letter widths, in thousandths of its size.
+type Widths = List<(Int, Text)>
+
+const arial_normal: Widths = [
   (191, "'"),
   (222, "ijl"),
   (278, " !,.:Ift"),
@@ -211,7 +223,7 @@ const normal_widths: List<(Int, Text)> = [
   (944, "W"),
 ]
 
-const bold_widths: List<(Int, Text)> = [
+const arial_bold: Widths = [
   (238, "'"),
   (278, " ,.Iijl"),
   (333, "!-:ft"),
@@ -225,6 +237,101 @@ const bold_widths: List<(Int, Text)> = [
   (833, "M"),
   (889, "m"),
   (944, "W"),
+]
+
+const dejavu_normal: Widths = [
+  (275, "'"),
+  (278, "ijl"),
+  (295, "IJ"),
+  (318, " ,."),
+  (337, ":"),
+  (352, "f"),
+  (361, "-"),
+  (392, "t"),
+  (401, "!"),
+  (411, "r"),
+  (521, "s"),
+  (525, "z"),
+  (531, "?"),
+  (550, "c"),
+  (557, "L"),
+  (575, "F"),
+  (579, "k"),
+  (592, "vxy"),
+  (603, "P"),
+  (611, "TY"),
+  (612, "o"),
+  (613, "a"),
+  (615, "e"),
+  (632, "E"),
+  (634, "hnu"),
+  (635, "Sbdgpq"),
+  (636, "0123456789"),
+  (656, "K"),
+  (684, "AV"),
+  (685, "XZ"),
+  (686, "B"),
+  (695, "R"),
+  (698, "C"),
+  (732, "U"),
+  (748, "N"),
+  (752, "H"),
+  (770, "D"),
+  (775, "G"),
+  (787, "OQ"),
+  (818, "w"),
+  (863, "M"),
+  (974, "m"),
+  (989, "W"),
+]
+
+const dejavu_bold: Widths = [
+  (306, "'"),
+  (343, "ijl"),
+  (348, " "),
+  (372, "IJ"),
+  (380, ",."),
+  (400, ":"),
+  (415, "-"),
+  (435, "f"),
+  (456, "!"),
+  (478, "t"),
+  (493, "r"),
+  (580, "?"),
+  (582, "z"),
+  (593, "c"),
+  (595, "s"),
+  (637, "L"),
+  (645, "x"),
+  (652, "vy"),
+  (665, "k"),
+  (675, "a"),
+  (678, "e"),
+  (682, "T"),
+  (683, "EF"),
+  (687, "o"),
+  (696, "0123456789"),
+  (712, "hnu"),
+  (716, "bdgpq"),
+  (720, "S"),
+  (724, "Y"),
+  (725, "Z"),
+  (733, "P"),
+  (734, "C"),
+  (762, "B"),
+  (770, "R"),
+  (771, "X"),
+  (774, "AV"),
+  (775, "K"),
+  (812, "U"),
+  (821, "G"),
+  (830, "D"),
+  (837, "HN"),
+  (850, "OQ"),
+  (924, "w"),
+  (995, "M"),
+  (1042, "m"),
+  (1103, "W"),
 ]
 
 test "shapes are placed by the transforms around them" {
