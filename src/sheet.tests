@@ -130,7 +130,7 @@ const samples: List<(Int, PartySize)> = [
 
 fn sample_sheet() -> Element {
   (number, size) = samples[each(0..samples.size)]
-  sheet_for(number, size)
+  sheet_for(number, size, each(Font.all))
 }
 
 fn banner_of(sheet: Element) -> Element {
