@@ -49,10 +49,11 @@ random number.
   panel, and check the shirts' initials and colors, the arrows, the totals and the speech bubbles.
 - That the sheet is well-formed, that the fold has all of the riddle above it and all of the answer
   below, and that no words or panels are cut off or overlap. The tests have their own strict SVG
-  reader, which measures text by Arial's letter widths and a curve by its ends.
+  reader, which measures a curve by its ends, and text both as Arial and as the wider DejaVu Sans
+  that Linux may use in its place.
 - That a number keeps its riddle from one release to the next. src/golden/riddles.txt records 25
   riddles, and test/numbers.sh has checksums of the text of 500. The artwork isn't pinned.
 - That inventing finishes, and that it makes drafts until it has six good ones to pick from.
 - The options, the exit codes and saving.
 
-How the sheet looks was checked by eye. Its line breaks assume a font as wide as Arial.
+How the sheet looks was checked by eye. A font that's wider still may not fit.

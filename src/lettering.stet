@@ -2,7 +2,7 @@
 import markup
 import unicode/wrapping
 
-// These fonts share their letter widths, which `width` estimates.
+// The first three share their letter widths. On Linux the last is often the wider DejaVu Sans.
 pub const font = "Arial, Helvetica, Liberation Sans, sans-serif"
 pub const ink = "#2b2340"
 
@@ -11,16 +11,18 @@ pub type Weight = normal | bold
 
 pub data Style { size: Int, color: Str = ink, weight: Weight = :normal, anchor: Anchor = :start }
 
-// Returns about how wide the words are in the normal weight, erring on the wide side.
+// Returns enough room for the words in the normal weight, in any of those fonts.
 pub fn width(words: Str, size: Int) -> Int { (words.bytes.sum(letter_width) * size).ceil_div(100) }
 
 // In hundredths of the font's size.
 table letter_width(letter: u8) -> Int {
-  ' ' or '.' or ',' or '!' or '\'' or 'f' or 'i' or 'j' or 'l' or 't' => 29
-  'r'               => 35
-  'm' or 'M' or 'W' => 90
-  'w' or 'A'..='Z'  => 75
-  else              => 57
+  '\'' or 'i' or 'j' or 'l' => 28
+  ' ' or '.' or ','         => 32
+  '!' or 'f' or 'r' or 't'  => 42
+  'c' or 's' or 'z'         => 56
+  'm' or 'M' or 'W'         => 99
+  'w' or 'A'..='Z'          => 82
+  else                      => 64
 }
 
 pub fn line(words: Str, x: Int, baseline: Int, style: Style) -> Html {
@@ -44,6 +46,6 @@ pub fn paragraph(words: Str, x: Int, edit top: Int, max_width: Int, style: Style
 
 test "a paragraph wraps, and takes more room when it does" {
   var top = 0
-  drawn = paragraph("one two six", 0, edit top, 40, Style { size: 10 }).text()
+  drawn = paragraph("one two six", 0, edit top, 45, Style { size: 10 }).text()
   expect drawn.contains(">one two<") and drawn.contains(">six<") and top == 33
 }
