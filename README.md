@@ -26,9 +26,9 @@ These hold for every riddle that the program invents, up to the point where it's
   minutes, and its names have different initials.
 - There's a load limit and a rule about companions, and each such rule names different people in
   the party.
-- The riddle that's picked from a shortlist isn't plainly worse than another on it. In particular,
-  one whose tempting plan is merely slower beats one whose plan can't work, if it has at least as
-  many conditions and no more crossings.
+- The riddle is picked from a full shortlist, and isn't plainly worse than another on it. In
+  particular, one whose tempting plan is merely slower beats one whose plan can't work, if it has at
+  least as many conditions and no more crossings.
 
 The compiler also checks that inventing, telling and drawing can't read the clock, a file or a fresh
 random number.
@@ -53,7 +53,7 @@ random number.
   that Linux may use in its place.
 - That a number keeps its riddle from one release to the next. src/golden/riddles.txt records 25
   riddles, and test/numbers.sh has checksums of the text of 500. The artwork isn't pinned.
-- That inventing finishes, and that it makes drafts until it has six good ones to pick from.
+- That inventing finishes.
 - The options, the exit codes and saving.
 
 How the sheet looks was checked by eye. A font that's wider still may not fit.

@@ -42,8 +42,14 @@ fn Trap.of(take solved: Puzzle) -> Trap? {
 pub fn invent(number: Int, size: PartySize) -> Trap uses nothing {
   claim result.puzzle.party.size == size and draft.suits_a_campfire(result.puzzle.party)
   claim every condition in result.puzzle.conditions { draft.makes_sense(condition, size) }
-  claim result.puzzle.conditions.any(is_about_companions)
+  claim result.puzzle.conditions.any(
+    condition => condition is :never_alone_together(_, _) | :never_without(_, _, _)
+  )
   claim result.puzzle.conditions.any(condition => condition is :max_people(_) | :max_kilos(_))
+
+  // The riddle is the best of a full shortlist.
+  claim before best_of(compared) { compared.size == shortlist_size }
+  claim any best_of returned chosen { identical(chosen, result) }
 
   var rng = random.stream(number, size)
   bridge = Bridge.all[rng.below(Bridge.all.size)]

@@ -70,7 +70,7 @@ pub fn tell(number: Int, trap: Trap) -> Story uses nothing {
 }
 
 // Returns the whole story as plain text, to read aloud.
-pub fn Story.text(self) -> Text {
+pub fn Story.text(self) -> Text uses nothing {
   paragraphs: List<Text> = ["{@title} ({@label})"]
     + @setting
     + [numbered(@rules), both_banks, question, @verdict, numbered(@steps), @remarks.join("\n")]
