@@ -37,9 +37,9 @@ random number.
 - They're about calls that return, and don't rule out a panic or an endless search. Indexes and
   arithmetic that the compiler can't prove safe are checked at run time, and no rule above rests on
   such a check. `stet prove` lists one assumption of this kind, that the solver returns.
-- src/laws.stet says what a legal schedule is. src/promises.stet proves from the walkers' side that
-  those laws allow nothing harmful. That they forbid nothing fair, which "no schedule is quicker"
-  relies on, is only tested, against a separate plain solver.
+- src/laws.stet says what a legal schedule is. src/promises.stet says it again from the walkers'
+  side, and proves that the laws allow nothing harmful and forbid nothing fair. Both read the spec
+  as NOTES.md does.
 - Nothing is proved of the words, the pictures or the command line.
 
 ## What's only tested

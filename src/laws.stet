@@ -23,6 +23,9 @@ pub spec fn pace(party: [Walker], crossing: Group) -> Int {
 }
 
 pub spec fn weight(party: [Walker], crossing: Group) -> Int {
+  claim result == range_list(0, party.size)
+    .sum(member => if has(crossing, member) { party[member].kilos } else { 0 })
+
   last = party.last() else return 0
   weight(party[..party.size - 1], crossing)
     + if has(crossing, party.size - 1) { last.kilos } else { 0 }

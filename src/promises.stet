@@ -118,6 +118,136 @@ proof fn goes_back_each_time(
   }
 }
 
+// A schedule that a scout could fairly offer as an answer.
+spec fn is_fair(party: Party, conditions: [Condition], attempt: [Group]) -> Bool {
+  (every at in 0..attempt.size { is_fair_crossing(party, conditions, attempt, at) })
+    and every member in 0..party.size { is_across(attempt, member) }
+}
+
+spec fn is_fair_crossing(party: Party, conditions: [Condition], attempt: [Group], at: Int) -> Bool {
+  require 0 <= at < attempt.size
+
+  (crossing, is_back, so_far) = (attempt[at], at % 2 == 1, attempt[..at + 1])
+  crossing != 0
+    and (every member: Member {
+      if has(crossing, member) {
+        member < party.size and is_across(attempt[..at], member) == is_back
+      }
+    })
+    and every condition in conditions {
+      match condition {
+        :max_people(limit) => crossing.count_ones() <= limit
+        :max_kilos(limit) => laws.weight(party, crossing) <= limit
+        :never_alone_together(a, b) => not are_together(party, so_far, a, b) or any other: Member {
+          other != a and other != b and are_together(party, so_far, a, other)
+        }
+        :never_without(a, b, minder) =>
+          not are_together(party, so_far, a, b) or are_together(party, so_far, a, minder)
+        :on_every_trip_back(member) => not is_back or has(crossing, member)
+      }
+    }
+}
+
+spec fn are_together(party: Party, schedule: [Group], a: Member, b: Member) -> Bool {
+  a < party.size and b < party.size and share_a_bank(schedule, a, b)
+}
+
+// So `is_fair` doesn't ask for more than a schedule can do.
+pub proof fn the_answer_is_fair(puzzle: Puzzle) {
+  claim is_fair(puzzle.party, puzzle.conditions, puzzle.answer.crossings)
+
+  (party, answer) = (puzzle.party, puzzle.answer.crossings)
+  prove every member in 0..party.size { is_across(answer, member) } by {
+    nobody_is_left_behind(puzzle, member)
+  }
+
+  prove every at in 0..answer.size { is_fair_crossing(party, puzzle.conditions, answer, at) } by {
+    legal_crossings_are_fair(party, puzzle.conditions, answer, at)
+  }
+}
+
+// The leader is never shown up by a scout who finds a quicker way.
+pub proof fn nobody_beats_the_answer(puzzle: Puzzle, attempt: [Group]) {
+  require is_fair(puzzle.party, puzzle.conditions, attempt)
+  claim laws.minutes(puzzle.party, attempt) >= puzzle.answer.minutes
+
+  the_laws_forbid_nothing_fair(puzzle.party, puzzle.conditions, attempt)
+}
+
+// This is for any conditions, so it covers the tempting plan and the time without each rule too.
+pub proof fn the_laws_forbid_nothing_fair(party: Party, conditions: [Condition], attempt: [Group]) {
+  require is_fair(party, conditions, attempt)
+  claim laws.solves(party, conditions, attempt)
+
+  fair_crossings_are_legal(party, conditions, attempt, attempt.size)
+  prove every member: Member {
+    has(laws.position_after(attempt).far_bank, member) == (member < party.size)
+  } by {
+    counting_finds_everyone(attempt, member)
+    only_the_party_crosses(party, conditions, attempt, attempt.size, member)
+  }
+
+  // Whoever crossed last is across, so the rope is too.
+  prove attempt.size > 0
+  every_crossing_is_legal(party, conditions, attempt, attempt.size - 1)
+}
+
+proof fn legal_crossings_are_fair(
+  party: Party,
+  conditions: [Condition],
+  schedule: [Group],
+  at: Size,
+) {
+  require laws.is_legal(party, conditions, schedule), at < schedule.size
+  claim is_fair_crossing(party, conditions, schedule, at)
+
+  (earlier, so_far) = (schedule[..at], schedule[..at + 1])
+  every_crossing_is_legal(party, conditions, schedule, at)
+  counting_finds_everyone(earlier, 0)
+  from = laws.position_after(earlier)
+  prove every member: Member {
+    has(from.far_bank, member) == is_across(earlier, member)
+      and has(from.far_bank ^ schedule[at], member) == is_across(so_far, member)
+      and (member < party.size or not (is_across(earlier, member) or is_across(so_far, member)))
+  } by {
+    counting_finds_everyone(earlier, member)
+    counting_finds_everyone(so_far, member)
+    only_the_party_crosses(party, conditions, schedule, at, member)
+    only_the_party_crosses(party, conditions, schedule, at + 1, member)
+  }
+}
+
+proof fn fair_crossings_are_legal(
+  party: Party,
+  conditions: [Condition],
+  attempt: [Group],
+  count: Size,
+) {
+  require is_fair(party, conditions, attempt), count <= attempt.size
+  claim laws.is_legal(party, conditions, attempt[..count])
+
+  if count > 0 {
+    (earlier, so_far) = (attempt[..count - 1], attempt[..count])
+    fair_crossings_are_legal(party, conditions, attempt, count - 1)
+    prove is_fair_crossing(party, conditions, attempt, count - 1)
+    counting_finds_everyone(earlier, 0)
+    from = laws.position_after(earlier)
+    crossing = attempt[count - 1]
+    prove every member: Member {
+      has(from.far_bank, member) == is_across(earlier, member)
+        and has(from.far_bank ^ crossing, member) == is_across(so_far, member)
+        and (member < party.size or not is_across(so_far, member))
+    } by {
+      counting_finds_everyone(earlier, member)
+      counting_finds_everyone(so_far, member)
+      only_the_party_crosses(party, conditions, earlier, count - 1, member)
+    }
+
+    prove every condition in conditions { laws.obeys(party, condition, from, crossing) }
+    prove laws.may_cross(party, conditions, from, crossing)
+  }
+}
+
 // Without a load limit, everyone could just cross together.
 pub proof fn there_is_always_a_load_limit(puzzle: Puzzle) {
   require puzzle.conditions.size > 0
