@@ -184,7 +184,6 @@ pub proof fn the_laws_forbid_nothing_fair(party: Party, conditions: [Condition],
     has(laws.position_after(attempt).far_bank, member) == (member < party.size)
   } by {
     counting_finds_everyone(attempt, member)
-    only_the_party_crosses(party, conditions, attempt, attempt.size, member)
   }
 
   // Whoever crossed last is across, so the rope is too.
@@ -211,9 +210,7 @@ proof fn legal_crossings_are_fair(
       and (member < party.size or not (is_across(earlier, member) or is_across(so_far, member)))
   } by {
     counting_finds_everyone(earlier, member)
-    counting_finds_everyone(so_far, member)
     only_the_party_crosses(party, conditions, schedule, at, member)
-    only_the_party_crosses(party, conditions, schedule, at + 1, member)
   }
 }
 
@@ -239,12 +236,9 @@ proof fn fair_crossings_are_legal(
         and (member < party.size or not is_across(so_far, member))
     } by {
       counting_finds_everyone(earlier, member)
-      counting_finds_everyone(so_far, member)
-      only_the_party_crosses(party, conditions, earlier, count - 1, member)
     }
 
     prove every condition in conditions { laws.obeys(party, condition, from, crossing) }
-    prove laws.may_cross(party, conditions, from, crossing)
   }
 }
 
