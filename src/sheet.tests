@@ -116,6 +116,10 @@ test "the same goes for large parties" {
   check_sheet(each(0..4), each(6..=8))
 }
 
+test "and for the rare answers in which four cross, or three go back" {
+  check_sheet(each(267, 4934), 5)
+}
+
 const samples: List<(Int, PartySize)> = [
   (0, 4),
   (1, 6),
@@ -125,6 +129,8 @@ const samples: List<(Int, PartySize)> = [
   (267, 5),              // Four cross together.
   (194, 8),              // It takes 15 crossings.
   (1015, 8),             // A long bubble just clears the hats in a back row.
+  (4934, 5),             // Three go back together.
+  (7145, 8),             // It takes 17 crossings.
   (Int.min_value(), 8),  // Its label is the longest.
 ]
 
