@@ -3,6 +3,7 @@
 Invents a campfire riddle: some scouts have to cross a bridge with one rope, despite their different
 speeds, the bridge's load limits and companions who can't be left together. It makes one SVG sheet,
 with the riddle in sentences above a fold and the quickest answer as a comic strip below it.
+The sheet is one tall picture that fits no size of paper, so a browser may print it over several pages.
 
     stet build                                      # writes tmp/main
     tmp/main --out riddle.svg                       # a new riddle for five walkers
