@@ -6,18 +6,26 @@
 # a change to the riddles.
 set -eu
 
-check() {
-  for number in $(seq 0 99); do
-    "$PROGRAM" --walkers "$1" --number "$number" --text
-  done > riddles
-  if [ "$(cksum < riddles)" != "$2" ]; then
-    echo "the riddles for $1 walkers have changed: their checksum is now $(cksum < riddles)" >&2
+expect_checksum() {
+  if [ "$(cksum < "$1")" != "$2" ]; then
+    echo "$1 has changed: its checksum is now $(cksum < "$1")" >&2
     exit 1
   fi
 }
 
-check 4 '3543426288 126686'
-check 5 '1028649997 133932'
-check 6 '3461906863 143747'
-check 7 '2277936232 145976'
-check 8 '3491756283 153931'
+# The first checksum is of the whole text. The second leaves out how the sentence about the fastest
+# walker ends, so it still holds if that's reworded.
+check() {
+  for number in $(seq 0 99); do
+    "$PROGRAM" --walkers "$1" --number "$number" --text
+  done > "riddles-for-$1"
+  sed 's/^\(Always sending back [A-Za-z]*, the fastest walker,\) .*/\1/' "riddles-for-$1" > "rest-for-$1"
+  expect_checksum "rest-for-$1" "$3"
+  expect_checksum "riddles-for-$1" "$2"
+}
+
+check 4 '3543426288 126686' '3362358638 124046'
+check 5 '1028649997 133932' '2226346141 131286'
+check 6 '3461906863 143747' '2748737382 141100'
+check 7 '2277936232 145976' '332489254 143338'
+check 8 '3491756283 153931' '3013320760 151285'
