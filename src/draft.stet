@@ -49,7 +49,7 @@ pub spec fn makes_sense(condition: Condition, party_size: Int) -> Bool {
     :never_alone_together(a, b) => a < b < party_size
     :never_without(a, b, minder) =>
       a < b < party_size and minder < party_size and minder != a and minder != b
-    :on_every_trip_back(_) => false
+    :on_every_trip_back(_) | :alone_on_every_trip_back(_) => false
   }
 }
 

@@ -55,6 +55,8 @@ pub spec fn obeys(party: [Walker], condition: Condition, from: Position, crossin
     :never_without(a, b, minder) => is_minded(party, far_bank, false, a, b, minder)
       and is_minded(party, far_bank, true, a, b, minder)
     :on_every_trip_back(member) => if from.is_rope_across { has(crossing, member) } else { true }
+    :alone_on_every_trip_back(member) => not from.is_rope_across
+      or every other in 0..max_walkers { has(crossing, other) == (other == member) }
   }
 }
 

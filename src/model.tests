@@ -13,6 +13,7 @@ pub type Rule =
   | not_alone(Text, Text)
   | minded(Text, Text, Text)
   | goes_back(Text)
+  | goes_back_alone(Text)
 
 // `far` is in alphabetical order.
 data State { far: List<Text> = [], is_rope_far: Bool = false }
@@ -31,6 +32,7 @@ fn Puzzle.cross(self, state: State, walkers: [Text]) -> (State, Int)? {
       :minded(a, b, minder) =>
         banks.any(bank => bank.has(a) and bank.has(b) and not bank.has(minder))
       :goes_back(name) => state.is_rope_far and not walkers.has(name)
+      :goes_back_alone(name) => state.is_rope_far and walkers != [name]
     }
 
     if is_broken { return none }

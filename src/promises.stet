@@ -144,8 +144,13 @@ spec fn is_fair_crossing(party: Party, conditions: [Condition], attempt: [Group]
         :never_without(a, b, minder) =>
           not are_together(party, so_far, a, b) or are_together(party, so_far, a, minder)
         :on_every_trip_back(member) => not is_back or has(crossing, member)
+        :alone_on_every_trip_back(member) => not is_back or goes_alone(crossing, member)
       }
     }
+}
+
+spec fn goes_alone(crossing: Group, member: Member) -> Bool {
+  has(crossing, member) and crossing.count_ones() == 1
 }
 
 spec fn are_together(party: Party, schedule: [Group], a: Member, b: Member) -> Bool {

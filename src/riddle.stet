@@ -14,7 +14,8 @@ pub type Condition =
   | max_kilos(Int)
   | never_alone_together(Member, Member)
   | never_without(Member, Member, minder: Member)
-  | on_every_trip_back(Member)  // No riddle has this one. It describes the tempting plan.
+  | on_every_trip_back(Member)  // No riddle has these two. They describe the tempting plans.
+  | alone_on_every_trip_back(Member)
 
 // Where things stand between two crossings.
 pub data Position { far_bank: Group = 0, is_rope_across: Bool = false }
@@ -75,6 +76,7 @@ fn Condition.allows(self, party: Party, from: Position, crossing: Group) -> Bool
     :never_alone_together(a, b) => not is_just(near, a, b) and not is_just(far, a, b)
     :never_without(a, b, minder) => is_minded(near, a, b, minder) and is_minded(far, a, b, minder)
     :on_every_trip_back(member) => not from.is_rope_across or has(crossing, member)
+    :alone_on_every_trip_back(member) => not from.is_rope_across or crossing == group.only(member)
   }
 }
 

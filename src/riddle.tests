@@ -35,3 +35,12 @@ test "two who need a minder are checked on both banks, and no other company will
   expect may_cross(classic(), conditions, start, 0b0111)
   expect may_cross(classic(), conditions, start, 0b0101)
 }
+
+test "a walker who goes back alone takes no company, but anyone may go over" {
+  conditions: List<Condition> = [:alone_on_every_trip_back(1)]
+  halfway = Position { far_bank: 0b0011, is_rope_across: true }
+  expect may_cross(classic(), conditions, halfway, 0b0010)
+  expect not may_cross(classic(), conditions, halfway, 0b0011)
+  expect not may_cross(classic(), conditions, halfway, 0b0001)
+  expect may_cross(classic(), conditions, start, 0b1100)
+}

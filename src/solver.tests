@@ -7,6 +7,7 @@ fn best_time(party: Party, conditions: [Condition]) -> Int? { quickest(party, co
 test "the well-known riddle takes 17 minutes, or 19 if the fastest always goes back" {
   expect best_time(classic(), [:max_people(2)]) == 17
   expect best_time(classic(), [:max_people(2), :on_every_trip_back(0)]) == 19
+  expect best_time(classic(), [:max_people(2), :alone_on_every_trip_back(0)]) == 19
 }
 
 test "with no conditions, everyone crosses at once" {
@@ -26,7 +27,15 @@ test "ties, and a party of one" {
 
 // Three members, who are different once they're counted on from one another.
 data Trio { first: u8, second: u8, third: u8 }
-type Drawn = people(u8) | load(u8) | not_alone(Trio) | minded(Trio) | goes_back(u8)
+
+type Drawn =
+  | people(u8)
+  | load(u8)
+  | not_alone(Trio)
+  | minded(Trio)
+  | goes_back(u8)
+  | goes_back_alone(u8)
+
 type Times = List<Minutes> where 3 <= it.size <= 5
 
 fn Trio.members(self, size: Int) -> [Int; 3] {
@@ -51,6 +60,10 @@ fn Drawn.both_ways(self, party: Party) -> (Condition, model.Rule) {
     :goes_back(n) => {
       member = Int(n) % party.size
       (:on_every_trip_back(member), :goes_back(party[member].name))
+    }
+    :goes_back_alone(n) => {
+      member = Int(n) % party.size
+      (:alone_on_every_trip_back(member), :goes_back_alone(party[member].name))
     }
   }
 }

@@ -111,6 +111,7 @@ fn rule(party: Party, condition: Condition, quirk: Str) -> Text {
       "{party[a].name} and {party[b].name} {quirk}, so they can't be on the same bank unless "
         + "{party[minder].name} is there too."
     :on_every_trip_back(member) => "{party[member].name} has to be on every trip back."
+    :alone_on_every_trip_back(member) => "{party[member].name} has to make every trip back alone."
   }
 }
 
