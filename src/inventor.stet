@@ -15,7 +15,7 @@ const shortlist_size = 6
 pub type Trap {
   pub readonly puzzle: Puzzle,
   pub readonly fastest: Member,
-  pub readonly tempting: Schedule?,  // The best schedule that makes that mistake, if any works.
+  pub readonly tempting: Schedule?,  // The best way to make that mistake, with company allowed.
 }
   claim @fastest < @puzzle.party.size
   claim every walker in @puzzle.party { @puzzle.party[@fastest].minutes <= walker.minutes }
@@ -37,6 +37,12 @@ fn Trap.of(take solved: Puzzle) -> Trap? {
   tempting = solver.quickest(solved.party, solved.conditions + [:on_every_trip_back(fastest)])
   if tempting is some(plan) and plan.minutes <= solved.answer.minutes { return none }
   Trap { puzzle: solved, fastest, tempting }
+}
+
+// Returns the best schedule in which the fastest walker makes every trip back alone, if any works.
+// It plays no part in choosing a riddle, so `Trap.of` doesn't spend a search on it.
+pub fn Trap.tempting_alone(self) -> Schedule? {
+  solver.quickest(@puzzle.party, @puzzle.conditions + [:alone_on_every_trip_back(@fastest)])
 }
 
 pub fn invent(number: Int, size: PartySize) -> Trap uses nothing {

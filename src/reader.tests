@@ -148,7 +148,15 @@ fn Reading.check_remarks(self) {
   puzzle = @puzzle()
   fastest = puzzle.minutes.keys().min_by(name => puzzle.minutes[name]) else panic("a walker")
   tempting = Puzzle { ..puzzle, rules: puzzle.rules + [:goes_back(fastest)] }.best_time()
-  outcome = tempting.map(time => "takes {time} minutes at best") else "never gets everyone across"
+  alone = Puzzle { ..puzzle, rules: puzzle.rules + [:goes_back_alone(fastest)] }.best_time()
+  outcome: Text = match (alone, tempting) {
+    (none, none) => "never gets everyone across"
+    (some(a), some(c)) if a == c => "takes {a} minutes at best"
+    (none, some(c)) => "only works if others may go back too, and then takes {c} minutes at best"
+    (some(a), some(c)) if a > c => "takes {a} minutes at best, or {c} if others may go back too"
+    else => panic("allowing company can't make a plan worse")
+  }
+
   expect tempting != @total()
   expect @remarks[0] == "Always sending back {fastest}, the fastest walker, {outcome}."
 

@@ -120,10 +120,27 @@ test "and for the rare answers in which four cross, or three go back" {
   check_sheet(each(267, 4934), 5)
 }
 
+test "a long remark about the fastest walker is whole, and as large as the others" {
+  set_time_limit(120s)
+  (number, size) = each((1, 4), (39, 6), (26, 8))
+  told = story.tell(number, inventor.invent(number, size))
+  sheet = sheet_for(number, size)
+  paragraphs = sheet.of_class("paragraph")
+  remarks = paragraphs.last_items(told.remarks.size)
+  expect told.remarks[0].contains("if others may go back too")
+  expect reading_of(sheet).remarks == told.remarks
+  expect remarks[0].lines().size <= 2
+
+  lines = remarks.flat_map(remark => remark.of_tag("text"))
+  expect Set.of(lines.map(line => line.attributes["font-size"])).size == 1
+}
+
 const samples: List<(Int, PartySize)> = [
   (0, 4),
   (1, 6),
   (2, 7),
+  (26, 8),               // The fastest walker needs company, and then takes over 100 minutes.
+  (39, 6),               // The remark about the fastest walker gives two times.
   (101, 4),              // A group goes back, a load is full and a minder speaks up.
   (157, 5),              // It has five rules.
   (267, 5),              // Four cross together.

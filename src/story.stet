@@ -129,10 +129,13 @@ table action(is_back: Bool, walker_count: Int) -> Str {
 
 fn warning(trap: Trap) -> Text {
   mistake = "Always sending back {trap.puzzle.party[trap.fastest].name}, the fastest walker,"
-  if trap.tempting is some(plan) {
-    "{mistake} takes {minutes(plan.minutes)} at best."
-  } else {
-    "{mistake} never gets everyone across."
+  plan = trap.tempting else return "{mistake} never gets everyone across."
+  match trap.tempting_alone()?.minutes {
+    some(alone) if alone == plan.minutes => "{mistake} takes {minutes(alone)} at best."
+    some(alone) =>
+      "{mistake} takes {minutes(alone)} at best, or {plan.minutes} if others may go back too."
+    none => "{mistake} only works if others may go back too, and then takes "
+      + "{minutes(plan.minutes)} at best."
   }
 }
 

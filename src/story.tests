@@ -40,6 +40,28 @@ test "the text says so if sending back the fastest can't work at all" {
   check_text(3, 5)
 }
 
+test "the text says whether the fastest walker needs company on the way back" {
+  set_time_limit(120s)
+  (number, size, name, ending) = each(
+    (1, 4, "Gita", "only works if others may go back too, and then takes 38 minutes at best."),
+    (4, 5, "Olive", "only works if others may go back too, and then takes 65 minutes at best."),
+    (39, 6, "Milo", "takes 37 minutes at best, or 36 if others may go back too."),
+    (4, 4, "Gus", "takes 20 minutes at best."),
+    (3, 5, "Hugo", "never gets everyone across."),
+    (26, 8, "Sven", "only works if others may go back too, and then takes 104 minutes at best."),
+  )
+
+  expect tell(number, inventor.invent(number, size)).remarks[0]
+    == "Always sending back {name}, the fastest walker, {ending}"
+  check_text(number, size)
+}
+
+test "company isn't mentioned if it only ties with going back alone" {
+  expect tell(107, inventor.invent(107, 5)).remarks[0]
+    == "Always sending back Max, the fastest walker, takes 57 minutes at best."
+  check_text(107, 5)
+}
+
 test "steps agree in number" {
   expect step(examples.classic(), 0b0001, true) == "A goes back in 1 minute."
   expect step(examples.classic(), 0b0111, false) == "A, B and C cross in 5 minutes."

@@ -1,5 +1,5 @@
 #!/bin/sh
-# Checks that riddles 0 to 99 of each size still read as they did in the first release. That's enough
+# Checks that riddles 0 to 99 of each size still read as they did in the last release. That's enough
 # to notice a change that only touches a few numbers, such as how a tie is broken.
 #
 # A deliberate rewording needs new checksums. Make it in a commit of its own, so that it can't hide
@@ -24,8 +24,8 @@ check() {
   expect_checksum "riddles-for-$1" "$2"
 }
 
-check 4 '3543426288 126686' '3362358638 124046'
-check 5 '1028649997 133932' '2226346141 131286'
-check 6 '3461906863 143747' '2748737382 141100'
-check 7 '2277936232 145976' '332489254 143338'
-check 8 '3491756283 153931' '3013320760 151285'
+check 4 '1803315485 130305' '3362358638 124046'
+check 5 '4253052188 135107' '2226346141 131286'
+check 6 '2284675812 144612' '2748737382 141100'
+check 7 '2695025977 146869' '332489254 143338'
+check 8 '3043179206 154213' '3013320760 151285'
