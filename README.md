@@ -21,8 +21,11 @@ These hold for every riddle that the program invents, up to the point where it's
   length is quicker.
 - Without any one of the conditions, the party could cross sooner, and the time that's found for that
   is the true minimum too.
-- Every schedule that has the fastest walker on every trip back is slower than the answer, or doesn't
-  work.
+- Every schedule that has the fastest walker on every trip back, alone or with company, is slower than
+  the answer, or doesn't work.
+- The time that's found for always sending that walker back alone is the true minimum, and so is the
+  one found if others may go back too. If no time is found for a plan, it has no schedule at all.
+  Going alone never works where allowing company doesn't, and is never quicker.
 - The party is the size that was asked for. Its walking times are different, and from 1 to 20
   minutes, and its names have different initials.
 - There's a load limit and a rule about companions, and each such rule names different people in
@@ -37,7 +40,8 @@ random number.
 ## Where the proofs stop
 - They're about calls that return, and don't rule out a panic or an endless search. Indexes and
   arithmetic that the compiler can't prove safe are checked at run time, and no rule above rests on
-  such a check. `stet prove` lists one assumption of this kind, that the solver returns.
+  such a check. `stet prove` lists one assumption of this kind, that the solver returns. It names
+  `Trap.tempting_alone` there too, which only calls the solver.
 - src/laws.stet says what a legal schedule is. src/promises.stet says it again from the walkers'
   side, and proves that the laws allow nothing harmful and forbid nothing fair. Both read the spec
   as NOTES.md does.
@@ -46,6 +50,8 @@ random number.
 ## What's only tested
 - That the sentences tell the riddle that was solved. The tests read them back word for word, apart
   from the place's name and the companions' quirks, and solve the riddle with the plain solver.
+- That the sentence about the fastest walker picks the right one of its four endings, and puts each
+  time in its place. The tests read it back too, and work out both times with the plain solver.
 - That the comic strip shows the answer. The tests follow each scout and the rope from panel to
   panel, and check the shirts' initials and colors, the arrows, the totals and the speech bubbles.
 - That the sheet is well-formed, that the fold has all of the riddle above it and all of the answer

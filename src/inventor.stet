@@ -42,6 +42,17 @@ fn Trap.of(take solved: Puzzle) -> Trap? {
 // Returns the best schedule in which the fastest walker makes every trip back alone, if any works.
 // It plays no part in choosing a riddle, so `Trap.of` doesn't spend a search on it.
 pub fn Trap.tempting_alone(self) -> Schedule? {
+  claim if result is some(plan) {
+    laws.is_quickest(
+      @puzzle.party,
+      @puzzle.conditions + [:alone_on_every_trip_back(@fastest)],
+      plan.crossings,
+      plan.minutes,
+    )
+  } else {
+    laws.is_impossible(@puzzle.party, @puzzle.conditions + [:alone_on_every_trip_back(@fastest)])
+  }
+
   solver.quickest(@puzzle.party, @puzzle.conditions + [:alone_on_every_trip_back(@fastest)])
 }
 

@@ -118,6 +118,60 @@ proof fn goes_back_each_time(
   }
 }
 
+// No scout who sends the fastest walker back alone does better than the remark says.
+pub proof fn nobody_beats_the_time_alone(trap: Trap, attempt: [Group]) {
+  require laws.solves(trap.puzzle.party, trap.puzzle.conditions, attempt)
+  require always_goes_back_alone(attempt, trap.fastest)
+  require attempt.size <= Size.max_items()  // As is every list that a program can hold.
+  claim if trap.tempting_alone() returns found {
+    found is some(plan) and plan.minutes <= laws.minutes(trap.puzzle.party, attempt)
+  }
+
+  goes_back_alone_each_time(trap.puzzle.party, trap.puzzle.conditions, attempt, trap.fastest)
+}
+
+// A leader who is given a time for going back alone can show it, and doesn't get stuck.
+pub proof fn the_time_alone_can_be_shown(trap: Trap) {
+  claim if trap.tempting_alone() is some(plan) {
+    laws.solves(trap.puzzle.party, trap.puzzle.conditions, plan.crossings)
+      and always_goes_back_alone(plan.crossings, trap.fastest)
+      and laws.minutes(trap.puzzle.party, plan.crossings) == plan.minutes
+  }
+
+  // Allowing company never makes things worse, so the remark's four endings cover every riddle.
+  claim if trap.tempting_alone() is some(plan) {
+    trap.tempting is some(with_company) and with_company.minutes <= plan.minutes
+  }
+
+  if trap.tempting_alone() is some(plan) {
+    goes_back_alone_each_time(
+      trap.puzzle.party, trap.puzzle.conditions, plan.crossings, trap.fastest,
+    )
+    sending_back_the_fastest_never_ties(trap, plan.crossings)
+  }
+}
+
+spec fn always_goes_back_alone(schedule: [Group], member: Member) -> Bool {
+  every at, crossing in schedule {
+    if at % 2 == 1 { goes_alone(crossing, member) }
+  }
+}
+
+proof fn goes_back_alone_each_time(
+  party: Party,
+  conditions: [Condition],
+  schedule: [Group],
+  member: Member,
+) {
+  claim laws.is_legal(party, conditions + [:alone_on_every_trip_back(member)], schedule)
+    == (laws.is_legal(party, conditions, schedule) and always_goes_back_alone(schedule, member))
+
+  if schedule.size > 0 {
+    goes_back_alone_each_time(party, conditions, schedule[..schedule.size - 1], member)
+    counting_finds_everyone(schedule[..schedule.size - 1], member)
+  }
+}
+
 // A schedule that a scout could fairly offer as an answer.
 spec fn is_fair(party: Party, conditions: [Condition], attempt: [Group]) -> Bool {
   (every at in 0..attempt.size { is_fair_crossing(party, conditions, attempt, at) })
