@@ -245,8 +245,10 @@ pub proof fn the_laws_forbid_nothing_fair(party: Party, conditions: [Condition],
     counting_finds_everyone(attempt, member)
   }
 
-  // Whoever crossed last is across, so the rope is too.
+  // Somebody had to cross.
   prove attempt.size > 0
+
+  // Whoever crossed last is across, so the rope is too.
   every_crossing_is_legal(party, conditions, attempt, attempt.size - 1)
 }
 
