@@ -1,7 +1,9 @@
 # Notes
 
 ## Open questions
-None.
+- The answer and the hints write three walkers as "Milo, Tess and Amir", but in an attempt a comma ends
+  a crossing. So those words, typed back, are judged as two crossings: Milo over, and Tess and Amir back.
+  That's what the ticket says, and README.md warns of it. Should they be read as one crossing?
 
 ## Rules that must always hold
 1. The answer gets everyone across, and the rope goes with every crossing, over and back in turn.
@@ -17,6 +19,10 @@ None.
    sending back the fastest walker, which was reworded on purpose.
 8. What that sentence says is true: each time is the true minimum for its plan, and a plan that's
    said not to work has no schedule at all.
+9. An attempt gets both "Everyone is across" and "Nobody can do it quicker." exactly when it obeys the
+   riddle, gets everyone across and takes the stated total, whether or not it's the sheet's schedule.
+10. A hint is always an allowed crossing, and following hint after hint gets everyone across as soon
+    as is still possible.
 
 ## Other rules
 - Any number of people may go either way with the rope, unless a condition says otherwise. A limit on
@@ -42,3 +48,25 @@ None.
 - On the sheet, that sentence is whole and the same size as the other remarks, on two lines if need be.
 - The sheet is one tall picture, with no page breaks of its own.
 - `--out` replaces a file that's already there.
+
+### Attempts and hints
+- `--check` and `--hint` need `--number`, and write plain text. Without `--check`, the attempt is blank.
+- In an attempt, commas separate crossings, and spaces, tabs or line breaks separate walkers. A walker
+  is a whole name or an initial. Case doesn't matter, nor does it for "and", which is skipped.
+- A blank attempt has no crossings. An attempt or a crossing that's only "and" is an empty crossing.
+- A word that names nobody, a walker named twice in a crossing and an empty crossing are refused
+  wherever they come. Each gets a line on standard error, the exit code is 2, and nothing is written or
+  saved. An attempt that's judged exits 0, whatever the verdict.
+- Judging stops only at a crossing that isn't allowed, or at the end, even if everyone was across earlier.
+- The report has the title line, the allowed crossings if any, worded as in the answer, and the verdict.
+  That begins "Everyone is across in T minutes.", "Not everyone is across yet, after T minutes." or
+  "Crossing K isn't allowed."
+- A crossing that isn't allowed gets a line for each of its walkers on the wrong bank, in the party's
+  order. If there's none, it gets a line for each rule that it breaks, with the load or the bank.
+- The next line is about the allowed crossings alone. "Time was first lost at crossing K." names the
+  first after which the best total can't be reached. If there's none, it's "Nobody can do it quicker."
+  when they leave everyone across, and otherwise "No time has been lost so far."
+- A hint is the next crossing of a quickest way to finish after the allowed crossings, and there's none
+  if they leave everyone across. While they're how the sheet's answer begins, it's the sheet's next
+  crossing. Otherwise a tie goes to the fewest people, then the quicker slowest member, then the
+  quicker next slowest, and so on.
