@@ -1,0 +1,52 @@
+// Reads the schedule that a scout calls out, such as "Gita and Juno, g, M S".
+import ./group { Group, Member }
+import ./riddle { Party }
+
+// Crossings are counted from 1.
+pub type Mistake =
+  | names_nobody(crossing: Int, word: Text)
+  | named_twice(crossing: Int, word: Text)
+  | empty(crossing: Int)
+
+pub data Unreadable { mistakes: List<Mistake> }
+
+// Returns the crossings, whether or not they're allowed, or fails with all of the text's mistakes.
+pub fn parse(party: Party, text: Str) -> List<Group> {
+  if text.is_blank() { return [] }
+
+  var crossings = List<Group>(), mistakes = List<Mistake>()
+  for piece in text.split(',') {
+    number = crossings.size + 1
+    words = piece.words().filter(word => not word.equals_no_case_ascii("and"))
+    if words.is_empty() { mistakes.push(:empty(number)) }
+
+    var crossing: Group = 0
+    for word in words {
+      match who_is(party, word) {
+        none => mistakes.push(:names_nobody(number, word))
+        some(member) if group.has(crossing, member) => mistakes.push(:named_twice(number, word))
+        some(member) => crossing |= group.only(member)
+      }
+    }
+
+    crossings.push(crossing)
+  }
+
+  if not mistakes.is_empty() { fail Unreadable { mistakes } }
+  crossings
+}
+
+fn who_is(party: Party, word: Str) -> Member? {
+  party.find_where(walker => {
+    word.equals_no_case_ascii(walker.name) or word.equals_no_case_ascii(walker.name.first_bytes(1))
+  })
+}
+
+pub fn Mistake.message(self) -> Text {
+  match self {
+    :names_nobody(crossing, word) => "in crossing {crossing}, \"{word}\" names nobody in the party"
+    :named_twice(crossing, word) =>
+      "in crossing {crossing}, \"{word}\" names a walker a second time"
+    :empty(crossing) => "crossing {crossing} is empty"
+  }
+}
