@@ -7,7 +7,7 @@ import ./riddle { Condition, Party, Position }
 pub data Schedule { crossings: List<Group> = [], minutes: Int = 0 }
 
 // The quickest way that's been found to each position.
-type Routes = Map<Position, Schedule>
+pub type Routes = Map<Position, Schedule>
 
 // Returns none if the party can't get across.
 pub fn quickest(party: Party, conditions: [Condition]) -> Schedule? {
@@ -32,7 +32,7 @@ pub fn quickest(party: Party, conditions: [Condition]) -> Schedule? {
   routes.get(goal)
 }
 
-fn explore(party: Party, conditions: [Condition]) -> Routes {
+pub fn explore(party: Party, conditions: [Condition]) -> Routes {
   claim are_real(party, conditions, result) and reaches(result, Position {}, 0)
   claim every from, _ in result { is_explored(party, conditions, result, from) }
 
