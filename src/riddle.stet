@@ -64,7 +64,7 @@ pub fn may_cross(party: Party, conditions: [Condition], from: Position, crossing
     and conditions.all(condition => condition.allows(party, from, crossing))
 }
 
-fn Condition.allows(self, party: Party, from: Position, crossing: Group) -> Bool {
+pub fn Condition.allows(self, party: Party, from: Position, crossing: Group) -> Bool {
   claim result == laws.obeys(party, self, from, crossing)
 
   next = from.after(crossing)
