@@ -1,8 +1,12 @@
-// bridge [--walkers N] [--number N] [--text] [--out FILE]
+// bridge [--walkers N] [--number N] [--text] [--check ATTEMPT] [--out FILE]
 import cli
 import io
+import ./attempt
 import ./draft { PartySize }
 import ./inventor
+import ./judge
+import ./outlook { Outlook }
+import ./report
 import ./sheet
 import ./story
 
@@ -14,11 +18,15 @@ data Options {
   walkers: PartySize = 5,  // how many are in the party
   number: Int?,            // make this riddle, and not a random one
   text: Bool,              // write plain text, and not SVG
+  check: cli.AnyText?,     // judge crossings such as "Gita and Juno, g, M S" (needs --number)
   out: cli.File?,          // save it here, and don't print it
-}
+} where number is not none or check is none, "--check needs --number"
 
 Options is cli.Cli {
-  walkers as "-w --walkers N", number as "-n --number N", out as "-o --out FILE"
+  walkers as "-w --walkers N",
+  number as "-n --number N",
+  check as "--check ATTEMPT",
+  out as "-o --out FILE"
 }
 
 fn main() -> u8 {
@@ -26,7 +34,19 @@ fn main() -> u8 {
   number = options.number else Random.below(random_numbers)
   trap = inventor.invent(number, options.walkers)
   told = story.tell(number, trap)
-  output = if options.text { told.text() } else { sheet.draw(trap.puzzle, told) }
+  output = if options.check is some(called_out) {
+    crossings = attempt.parse(trap.puzzle.party, called_out.text()) catch e {
+      for mistake in e.mistakes { io.print_error("bridge: {mistake.message()}") }
+      return 2
+    }
+
+    report.write(told.heading(), judge.rule_on(Outlook.of(trap.puzzle), crossings))
+  } else if options.text {
+    told.text()
+  } else {
+    sheet.draw(trap.puzzle, told)
+  }
+
   io.save_or_print(options.out?.path(), add => add(output)) catch e {
     return io.report(1, "bridge: {e}")
   }

@@ -66,3 +66,93 @@ test "a file that can't be saved is reported" with scenarios {
     }
   })
 }
+
+fn expect_report(arguments: Str, report: Str) {
+  with_tool(() => {
+    expect run_command(arguments) == CommandResult { stdout: "{report}\n" }
+  })
+}
+
+test "a slow attempt is told where it lost time" with scenarios {
+  report = """
+    The Bridge at Goblin Gully (Riddle 4 for 4 walkers)
+
+    1. Diego and Eli cross in 10 minutes.
+    2. Eli goes back in 10 minutes.
+    3. Gus, Max and Eli cross in 10 minutes.
+
+    Everyone is across in 30 minutes.
+    Time was first lost at crossing 1.
+    """
+  expect_report("--walkers 4 --number 4 --check 'Diego Eli, Eli, Gus Max Eli'", report)
+}
+
+test "a crossing may break several rules" with scenarios {
+  report = """
+    The Bridge at Heron Falls (Riddle 3 for 5 walkers)
+
+    Crossing 1 isn't allowed.
+    It breaks rule 1 with 145 kg on the bridge.
+    It breaks rule 2 on the starting bank.
+    No time has been lost so far.
+    """
+  expect_report("--walkers 5 --number 3 --check 'T M'", report)
+}
+
+test "walkers on the wrong bank are named in the party's order" with scenarios {
+  report = """
+    The Bridge at Heron Falls (Riddle 3 for 5 walkers)
+
+    1. Kit and Tariq cross in 12 minutes.
+
+    Crossing 2 isn't allowed.
+    Hugo isn't on the bank with the rope.
+    Max isn't on the bank with the rope.
+    No time has been lost so far.
+    """
+  expect_report("--walkers 5 --number 3 --check 'Kit Tariq, Max Kit Hugo'", report)
+}
+
+test "a blank attempt is judged too" with scenarios {
+  report = """
+    The Bridge at Heron Falls (Riddle 3 for 5 walkers)
+
+    Not everyone is across yet, after 0 minutes.
+    No time has been lost so far.
+    """
+  expect_report("-n 3 {each("--check ''", "--check=", "--check ' '")}", report)
+}
+
+test "a report is the same with --text, and can be saved" with scenarios {
+  with_tool(() => {
+    printed = run_command("-n 3 --check 'K T'")
+    expect run_command("-n 3 --check 'K T' --text") == printed
+    expect run_command("-n 3 --check 'K T' --out report") == CommandResult {}
+    expect read_file("report") == printed.stdout
+  })
+}
+
+test "an attempt that can't be read is refused, and nothing is written" with scenarios {
+  (text, message) = each(
+    ("T M, T, Kit Bob", `in crossing 3, "Bob" names nobody in the party`),
+    ("-Zoë", `in crossing 1, "-Zoë" names nobody in the party`),
+    ("T M, Kit k", `in crossing 2, "k" names a walker a second time`),
+    ("T M,", "crossing 2 is empty"),
+    (",", "crossing 1 is empty\nbridge: crossing 2 is empty"),
+  )
+
+  with_tool(() => {
+    refused = CommandResult { exit_code: 2, stderr: "bridge: {message}\n" }
+    expect run_command("--walkers 5 --number 3 --check '{text}'") == refused
+    write_file("report", "older")
+    expect run_command("-n 3 --check '{text}' -o report") == refused
+    expect read_file("report") == "older"
+  })
+}
+
+test "there's no judging a random riddle" with scenarios {
+  with_tool(() => {
+    expect run_command("--check ''")
+      == CommandResult { exit_code: 2, stderr: "bridge: --check needs --number (see --help)\n" }
+  })
+}

@@ -48,7 +48,7 @@ pub fn tell(number: Int, trap: Trap) -> Story uses nothing {
   place = places[rng.below(places.size)]
   reasons = rng.sample(quirks, puzzle.conditions.size)
 
-  var rules = List<Text>(), remarks: List<Text> = [warning(trap)], steps = List<Text>()
+  var rules = List<Text>(), remarks: List<Text> = [warning(trap)]
   for at, condition in puzzle.conditions {
     rules.push(rule(party, condition, reasons[at]))
     remarks.push(
@@ -56,22 +56,22 @@ pub fn tell(number: Int, trap: Trap) -> Story uses nothing {
     )
   }
 
-  for at, crossing in puzzle.answer.crossings { steps.push(step(party, crossing, at % 2 == 1)) }
-
   Story {
     title: "The Bridge at {place}",
     label: "Riddle {number} for {party.size} walkers",
     setting: [opening(party, place), introductions(party, puzzle.has_kilo_limit())],
     rules,
     verdict: "The answer: {minutes(puzzle.answer.minutes)}",
-    steps,
+    steps: steps(party, puzzle.answer.crossings),
     remarks,
   }
 }
 
+pub fn Story.heading(self) -> Text { "{@title} ({@label})" }
+
 // Returns the whole story as plain text, to read aloud.
 pub fn Story.text(self) -> Text uses nothing {
-  paragraphs: List<Text> = ["{@title} ({@label})"]
+  paragraphs: List<Text> = [@heading()]
     + @setting
     + [numbered(@rules), both_banks, question, @verdict, numbered(@steps), @remarks.join("\n")]
   paragraphs.join("\n\n") + "\n"
@@ -115,6 +115,10 @@ fn rule(party: Party, condition: Condition, quirk: Str) -> Text {
   }
 }
 
+pub fn steps(party: Party, crossings: [Group]) -> List<Text> {
+  List.filled_by(crossings.size, at => step(party, crossings[at], at % 2 == 1))
+}
+
 fn step(party: Party, crossing: Group, is_back: Bool) -> Text {
   names = group.members(crossing).map(member => party[member].name)
   "{listed(names)} {action(is_back, names.size)} in {minutes(riddle.pace(party, crossing))}."
@@ -139,7 +143,7 @@ fn warning(trap: Trap) -> Text {
   }
 }
 
-fn minutes(count: Int) -> Text { count.with_noun("minute") }
+pub fn minutes(count: Int) -> Text { count.with_noun("minute") }
 
 fn listed(items: [Text]) -> Text {
   require items.size > 0
@@ -148,6 +152,6 @@ fn listed(items: [Text]) -> Text {
   if items.size == 1 { last } else { "{items[..items.size - 1].join(", ")} and {last}" }
 }
 
-fn numbered(lines: [Text]) -> Text {
+pub fn numbered(lines: [Text]) -> Text {
   List.filled_by(lines.size, at => "{at + 1}. {lines[at]}").join("\n")
 }

@@ -1,0 +1,53 @@
+// Puts the ruling on an attempt into words.
+import ./fault { Breach, Fault }
+import ./judge { Progress, Ruling }
+import ./riddle { Party }
+import ./story
+
+pub fn write(heading: Str, ruling: Ruling) -> Text uses nothing {
+  progress = ruling.progress
+  party = progress.outlook.puzzle.party
+  var parts: List<Text> = [heading]
+  if not progress.crossings.is_empty() {
+    parts.push(story.numbered(story.steps(party, progress.crossings)))
+  }
+
+  verdict =
+    [outcome(ruling)] + ruling.faults.map(fault => reason(party, fault)) + [timing(progress)]
+  parts.push(verdict.join("\n"))
+  parts.join("\n\n") + "\n"
+}
+
+fn outcome(ruling: Ruling) -> Text {
+  progress = ruling.progress
+  if not ruling.faults.is_empty() {
+    "Crossing {progress.crossings.size + 1} isn't allowed."
+  } else if progress.is_everyone_across() {
+    "Everyone is across in {story.minutes(progress.minutes)}."
+  } else {
+    "Not everyone is across yet, after {story.minutes(progress.minutes)}."
+  }
+}
+
+fn reason(party: Party, fault: Fault) -> Text {
+  match fault {
+    :wrong_bank(member) => "{party[member].name} isn't on the bank with the rope."
+    :breaks(rule, breach) => "It breaks rule {rule} {circumstance(breach)}."
+  }
+}
+
+fn circumstance(breach: Breach) -> Text {
+  match breach {
+    :people(count) => "with {count} people on the bridge"
+    :kilos(load) => "with {load} kg on the bridge"
+    :companions(is_far) => if is_far { "on the camp bank" } else { "on the starting bank" }
+  }
+}
+
+fn timing(progress: Progress) -> Text {
+  match progress.first_loss {
+    some(crossing) => "Time was first lost at crossing {crossing}."
+    none if progress.is_everyone_across() => "Nobody can do it quicker."
+    none => "No time has been lost so far."
+  }
+}
