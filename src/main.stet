@@ -1,4 +1,4 @@
-// bridge [--walkers N] [--number N] [--text] [--check ATTEMPT] [--out FILE]
+// bridge [--walkers N] [--number N] [--text] [--check ATTEMPT] [--hint] [--out FILE]
 import cli
 import io
 import ./attempt
@@ -19,8 +19,11 @@ data Options {
   number: Int?,            // make this riddle, and not a random one
   text: Bool,              // write plain text, and not SVG
   check: cli.AnyText?,     // judge crossings such as "Gita and Juno, g, M S" (needs --number)
+  hint: Bool,              // suggest the next crossing (needs --number)
   out: cli.File?,          // save it here, and don't print it
-} where number is not none or check is none, "--check needs --number"
+}
+  where number is not none or check is none, "--check needs --number",
+    number is not none or not hint, "--hint needs --number"
 
 Options is cli.Cli {
   walkers as "-w --walkers N",
@@ -34,13 +37,13 @@ fn main() -> u8 {
   number = options.number else Random.below(random_numbers)
   trap = inventor.invent(number, options.walkers)
   told = story.tell(number, trap)
-  output = if options.check is some(called_out) {
-    crossings = attempt.parse(trap.puzzle.party, called_out.text()) catch e {
+  output = if options.check is not none or options.hint {
+    crossings = attempt.parse(trap.puzzle.party, options.check?.text() else "") catch e {
       for mistake in e.mistakes { io.print_error("bridge: {mistake.message()}") }
       return 2
     }
 
-    report.write(told.heading(), judge.rule_on(Outlook.of(trap.puzzle), crossings))
+    report.write(told.heading(), judge.rule_on(Outlook.of(trap.puzzle), crossings), options.hint)
   } else if options.text {
     told.text()
   } else {

@@ -150,9 +150,78 @@ test "an attempt that can't be read is refused, and nothing is written" with sce
   })
 }
 
-test "there's no judging a random riddle" with scenarios {
+test "a random riddle can't be judged, and has no hints" with scenarios {
   with_tool(() => {
     expect run_command("--check ''")
       == CommandResult { exit_code: 2, stderr: "bridge: --check needs --number (see --help)\n" }
+    expect run_command("--hint")
+      == CommandResult { exit_code: 2, stderr: "bridge: --hint needs --number (see --help)\n" }
+  })
+}
+
+test "a quickest schedule that isn't the sheet's is accepted, and needs no hint" with scenarios {
+  report = """
+    The Bridge at Whistling Gap (Riddle 1 for 4 walkers)
+
+    1. Gita and Juno cross in 5 minutes.
+    2. Juno goes back in 5 minutes.
+    3. Milo and Sam cross in 11 minutes.
+    4. Gita goes back in 3 minutes.
+    5. Gita and Juno cross in 5 minutes.
+
+    Everyone is across in 29 minutes.
+    Nobody can do it quicker.
+    """
+  expect_report(
+    "--walkers 4 --number 1 --check 'Gita and Juno, juno, SAM and Milo, g, J G' --hint",
+    report,
+  )
+}
+
+test "a hint follows on from the allowed crossings" with scenarios {
+  report = """
+    The Bridge at Moose Creek (Riddle 39 for 6 walkers)
+
+    1. Milo and Dev cross in 3 minutes.
+    2. Milo goes back in 2 minutes.
+
+    Crossing 3 isn't allowed.
+    It breaks rule 1 with 4 people on the bridge.
+    It breaks rule 3 on the camp bank.
+    No time has been lost so far.
+    Hint: Milo, Tess and Amir cross in 20 minutes.
+    """
+  expect_report("--walkers 6 --number 39 --check 'M D, M, Amir Val Ravi Tess, M' --hint", report)
+}
+
+test "with no attempt, the hint is the sheet's first crossing" with scenarios {
+  report = """
+    The Bridge at Windy Chasm (Riddle 4 for 5 walkers)
+
+    Not everyone is across yet, after 0 minutes.
+    No time has been lost so far.
+    Hint: Olive and Bea cross in 9 minutes.
+    """
+  expect_report("--walkers 5 --number 4 --hint", report)
+}
+
+test "back at the start, the hint needn't be the sheet's" with scenarios {
+  report = """
+    The Bridge at Windy Chasm (Riddle 4 for 5 walkers)
+
+    1. Zara crosses in 19 minutes.
+    2. Zara goes back in 19 minutes.
+
+    Not everyone is across yet, after 38 minutes.
+    Time was first lost at crossing 1.
+    Hint: Vera and Kai cross in 6 minutes.
+    """
+  expect_report("--walkers 5 --number 4 --check Zara,Zara --hint", report)
+}
+
+test "the help shows both options" with scenarios {
+  with_tool(() => {
+    help = run_command("--help").stdout
+    expect help.contains("  --check ATTEMPT  ") and help.contains("  --hint  ")
   })
 }

@@ -1,10 +1,11 @@
 // Puts the ruling on an attempt into words.
 import ./fault { Breach, Fault }
+import ./hint
 import ./judge { Progress, Ruling }
 import ./riddle { Party }
 import ./story
 
-pub fn write(heading: Str, ruling: Ruling) -> Text uses nothing {
+pub fn write(heading: Str, ruling: Ruling, with_hint: Bool) -> Text uses nothing {
   progress = ruling.progress
   party = progress.outlook.puzzle.party
   var parts: List<Text> = [heading]
@@ -12,8 +13,12 @@ pub fn write(heading: Str, ruling: Ruling) -> Text uses nothing {
     parts.push(story.numbered(story.steps(party, progress.crossings)))
   }
 
-  verdict =
+  var verdict =
     [outcome(ruling)] + ruling.faults.map(fault => reason(party, fault)) + [timing(progress)]
+  if with_hint and hint.after(progress) is some(next) {
+    verdict.push("Hint: {story.step(party, next, is_back: progress.position.is_rope_across)}")
+  }
+
   parts.push(verdict.join("\n"))
   parts.join("\n\n") + "\n"
 }

@@ -119,7 +119,7 @@ pub fn steps(party: Party, crossings: [Group]) -> List<Text> {
   List.filled_by(crossings.size, at => step(party, crossings[at], at % 2 == 1))
 }
 
-fn step(party: Party, crossing: Group, is_back: Bool) -> Text {
+pub fn step(party: Party, crossing: Group, is_back: Bool) -> Text {
   names = group.members(crossing).map(member => party[member].name)
   "{listed(names)} {action(is_back, names.size)} in {minutes(riddle.pace(party, crossing))}."
 }
