@@ -16,10 +16,10 @@ pub type Rule =
   | goes_back_alone(Text)
 
 // `far` is in alphabetical order.
-data State { far: List<Text> = [], is_rope_far: Bool = false }
+pub data State { far: List<Text> = [], is_rope_far: Bool = false }
 
 // Returns where a crossing leads and how long it takes, or none if it isn't allowed.
-fn Puzzle.cross(self, state: State, walkers: [Text]) -> (State, Int)? {
+pub fn Puzzle.cross(self, state: State, walkers: [Text]) -> (State, Int)? {
   if walkers.any(name => state.far.has(name) != state.is_rope_far) { return none }
   everyone = @minutes.keys().sorted()
   far = everyone.filter(name => state.far.has(name) != walkers.has(name))
@@ -53,9 +53,11 @@ pub fn Puzzle.time_of(self, schedule: [List<Text>]) -> Int? {
   if state.far.size == @minutes.size { total } else { none }
 }
 
+pub fn Puzzle.best_time(self) -> Int? { @best_time_from(State {}) }
+
 // Makes every crossing from every state that has got quicker, until none does.
-pub fn Puzzle.best_time(self) -> Int? {
-  var best = Map.of_pairs([(State {}, 0)]), improved: List<State> = [State {}]
+pub fn Puzzle.best_time_from(self, start: State) -> Int? {
+  var best = Map.of_pairs([(start, 0)]), improved: List<State> = [start]
   while not improved.is_empty() {
     state = improved.remove(0)
     for walkers in subsets(
@@ -72,7 +74,7 @@ pub fn Puzzle.best_time(self) -> Int? {
   best.get(State { far: @minutes.keys().sorted(), is_rope_far: true })
 }
 
-fn subsets(names: [Text]) -> List<List<Text>> {
+pub fn subsets(names: [Text]) -> List<List<Text>> {
   var found: List<List<Text>> = [[]]
   for name in names { found.append(found.map(subset => subset + [name])) }
   found

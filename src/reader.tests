@@ -15,6 +15,29 @@ pub data Reading {
   remarks: List<Text>,
 }
 
+pub fn Reading.of_text(text: Str) -> Reading {
+  paragraphs = text.split_text("\n\n").map(paragraph => Text(paragraph))
+  expect paragraphs.size == 9
+  Reading {
+    opening: paragraphs[1],
+    introductions: paragraphs[2],
+    rules: unnumbered(paragraphs[3]),
+    closing: paragraphs[4..6],
+    verdict: paragraphs[6],
+    steps: unnumbered(paragraphs[7]),
+    remarks: paragraphs[8].lines().map(line => Text(line)),
+  }
+}
+
+fn unnumbered(paragraph: Str) -> List<Text> {
+  var sentences = List<Text>()
+  for at, line in paragraph.lines() {
+    sentences.push(line.strip_prefix("{at + 1}. ") else panic("lines are numbered in order"))
+  }
+
+  sentences
+}
+
 fn words_of(sentence: Str) -> List<Text> {
   sentence.words().map(word => Text(word.trim_chars(punctuation)))
 }
@@ -55,7 +78,7 @@ fn read_rule(sentence: Str) -> Rule {
 
 const counting: List<Text> = ["no", "one", "two", "three", "four", "five", "six", "seven", "eight"]
 
-fn in_minutes(count: Int) -> Text {
+pub fn in_minutes(count: Int) -> Text {
   if count == 1 { "1 minute" } else { "{count} minutes" }
 }
 
@@ -136,12 +159,15 @@ fn Reading.check_answer(self) {
   expect @verdict == "The answer: {@total()} minutes"
   expect puzzle.best_time() == @total()
   expect puzzle.time_of(@schedule()) == @total()
-  for at, walkers in @schedule() {
-    pace = walkers.map(name => puzzle.minutes[name]).max() else panic("somebody crosses")
-    (over, back) = if walkers.size == 1 { ("crosses", "goes back") } else { ("cross", "go back") }
-    action = if at % 2 == 0 { over } else { back }
-    expect @steps[at] == "{in_a_list(walkers)} {action} in {in_minutes(pace)}."
-  }
+  for at, walkers in @schedule() { expect @steps[at] == step_sentence(puzzle, walkers, at) }
+}
+
+// `at` is how many crossings came before.
+pub fn step_sentence(puzzle: Puzzle, walkers: [Text], at: Int) -> Text {
+  pace = walkers.map(name => puzzle.minutes[name]).max() else panic("somebody crosses")
+  (over, back) = if walkers.size == 1 { ("crosses", "goes back") } else { ("cross", "go back") }
+  action = if at % 2 == 0 { over } else { back }
+  "{in_a_list(walkers)} {action} in {in_minutes(pace)}."
 }
 
 fn Reading.check_remarks(self) {

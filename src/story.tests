@@ -2,32 +2,13 @@ import ./draft { PartySize }
 import ./examples
 import ./reader { Reading }
 
-fn unnumbered(paragraph: Str) -> List<Text> {
-  var sentences = List<Text>()
-  for at, line in paragraph.lines() {
-    sentences.push(line.strip_prefix("{at + 1}. ") else panic("lines are numbered in order"))
-  }
-
-  sentences
-}
-
 fn check_text(number: Int, size: PartySize) {
   text = tell(number, inventor.invent(number, size)).text()
-  paragraphs = text.split_text("\n\n").map(paragraph => Text(paragraph))
-  expect paragraphs.size == 9
-  reading = Reading {
-    opening: paragraphs[1],
-    introductions: paragraphs[2],
-    rules: unnumbered(paragraphs[3]),
-    closing: paragraphs[4..6],
-    verdict: paragraphs[6],
-    steps: unnumbered(paragraphs[7]),
-    remarks: paragraphs[8].lines().map(line => Text(line)),
-  }
-
+  reading = Reading.of_text(text)
   reading.check()
   expect reading.puzzle().minutes.size == size
-  expect paragraphs[0] == "The Bridge at {reading.place()} (Riddle {number} for {size} walkers)"
+  expect text.cut_text("\n\n").0
+    == "The Bridge at {reading.place()} (Riddle {number} for {size} walkers)"
 }
 
 test "a reader who has only the text finds the same answer" (number: Int) {
