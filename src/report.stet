@@ -28,9 +28,9 @@ fn outcome(ruling: Ruling) -> Text {
   if not ruling.faults.is_empty() {
     "Crossing {progress.crossings.size + 1} isn't allowed."
   } else if progress.is_everyone_across() {
-    "Everyone is across in {story.minutes(progress.minutes)}."
+    "Everyone is across in {minutes(progress.minutes)}."
   } else {
-    "Not everyone is across yet, after {story.minutes(progress.minutes)}."
+    "Not everyone is across yet, after {minutes(progress.minutes)}."
   }
 }
 
@@ -55,4 +55,9 @@ fn timing(progress: Progress) -> Text {
     none if progress.is_everyone_across() => "Nobody can do it quicker."
     none => "No time has been lost so far."
   }
+}
+
+// `with_noun` would put a comma in a long attempt's total.
+fn minutes(count: Int) -> Text {
+  if count == 1 { "1 minute" } else { "{count} minutes" }
 }

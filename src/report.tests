@@ -62,6 +62,10 @@ test "one minute is singular" {
   expect report_on_riddle(1, 5, "Theo").contains("Not everyone is across yet, after 1 minute.\n")
 }
 
+test "a total of a thousand or more is just digits" {
+  expect report_on_riddle(4, 5, "Zara,".repeat(59) + "Zara").contains(" after 1140 minutes.\n")
+}
+
 test "a quickest schedule with one forbidden crossing too many isn't said to be across" {
   expect report_on_riddle(1, 4, "G J, J, S M, G, G J, G J M").ends_with(
     "\n\nCrossing 6 isn't allowed.\nIt breaks rule 1 with 185 kg on the bridge.\nNobody can do it quicker.\n"

@@ -143,7 +143,7 @@ fn warning(trap: Trap) -> Text {
   }
 }
 
-pub fn minutes(count: Int) -> Text { count.with_noun("minute") }
+fn minutes(count: Int) -> Text { count.with_noun("minute") }
 
 fn listed(items: [Text]) -> Text {
   require items.size > 0
