@@ -98,6 +98,8 @@ pub spec fn is_legal(party: [Walker], conditions: [Condition], schedule: [Group]
 }
 
 pub spec fn minutes(party: [Walker], schedule: [Group]) -> Int {
+  claim result >= 0
+
   last = schedule.last() else return 0
   minutes(party, schedule[..schedule.size - 1]) + pace(party, last)
 }
@@ -132,4 +134,20 @@ pub spec fn is_quickest(
   solves(party, conditions, schedule)
     and minutes(party, schedule) == time
     and takes_at_least(party, conditions, time)
+}
+
+// Unlike a plain list, this has no limit on its size.
+pub spec data Continuation { crossings: List<Group> }
+
+// There's a way to go on from these crossings that has everyone across by this time.
+pub spec fn can_finish(
+  party: [Walker],
+  conditions: [Condition],
+  so_far: [Group],
+  time: Int,
+) -> Bool {
+  any rest: Continuation {
+    solves(party, conditions, so_far + rest.crossings)
+      and minutes(party, so_far + rest.crossings) <= time
+  }
 }

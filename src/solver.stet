@@ -93,7 +93,7 @@ fn try_crossings(
 }
 
 // Each route is legal, and ends where and when it says.
-spec fn are_real(party: Party, conditions: [Condition], routes: Routes) -> Bool {
+pub spec fn are_real(party: Party, conditions: [Condition], routes: Routes) -> Bool {
   every position, route in routes {
     laws.is_legal(party, conditions, route.crossings)
       and laws.position_after(route.crossings) == position
@@ -101,12 +101,17 @@ spec fn are_real(party: Party, conditions: [Condition], routes: Routes) -> Bool 
   }
 }
 
-spec fn reaches(routes: Routes, position: Position, within: Int) -> Bool {
+pub spec fn reaches(routes: Routes, position: Position, within: Int) -> Bool {
   routes.get(position) is some(route) and route.minutes <= within
 }
 
 // No crossing from this position would improve on a route.
-spec fn is_explored(party: Party, conditions: [Condition], routes: Routes, from: Position) -> Bool {
+pub spec fn is_explored(
+  party: Party,
+  conditions: [Condition],
+  routes: Routes,
+  from: Position,
+) -> Bool {
   routes.get(from) is some(route) and every crossing: Group {
     if laws.may_cross(party, conditions, from, crossing) {
       reaches(routes, from.after(crossing), route.minutes + laws.pace(party, crossing))
@@ -115,7 +120,12 @@ spec fn is_explored(party: Party, conditions: [Condition], routes: Routes, from:
 }
 
 // If no single crossing improves on the routes, then no schedule does.
-proof fn no_schedule_beats(party: Party, conditions: [Condition], routes: Routes, other: [Group]) {
+pub proof fn no_schedule_beats(
+  party: Party,
+  conditions: [Condition],
+  routes: Routes,
+  other: [Group],
+) {
   require reaches(routes, Position {}, 0)
   require every from, _ in routes { is_explored(party, conditions, routes, from) }
   claim if laws.is_legal(party, conditions, other) {
