@@ -12,16 +12,24 @@ pub data Unreadable { mistakes: List<Mistake> }
 
 // Returns the crossings, whether or not they're allowed, or fails with all of the text's mistakes.
 pub fn parse(party: Party, text: Str) -> List<Group> {
+  claim if succeeds { not result.has(0) }
+
   if text.is_blank() { return [] }
 
   var crossings = List<Group>(), mistakes = List<Mistake>()
   for piece in text.split(',') {
+    invariant not (mistakes.is_empty() and crossings.has(0))
+
     number = crossings.size + 1
     words = piece.words().filter(word => not word.equals_no_case_ascii("and"))
     if words.is_empty() { mistakes.push(:empty(number)) }
 
     var crossing: Group = 0
-    for word in words {
+    for at, word in words {
+      invariant if mistakes.is_empty() {
+        not crossings.has(0) and not words.is_empty() and (at == 0 or crossing != 0)
+      }
+
       match who_is(party, word) {
         none => mistakes.push(:names_nobody(number, word))
         some(member) if group.has(crossing, member) => mistakes.push(:named_twice(number, word))

@@ -1,5 +1,6 @@
 // Why a crossing isn't allowed.
 import ./group { Group, Member }
+import ./laws
 import ./riddle { Condition, Party, Position }
 
 // Rules are counted from 1, as on the sheet.
@@ -8,6 +9,9 @@ pub type Breach = people(Int) | kilos(Int) | companions(is_far: Bool)
 
 // Returns those who aren't with the rope, or if they all are, the rules that they'd break.
 pub fn find(party: Party, conditions: [Condition], from: Position, crossing: Group) -> List<Fault> {
+  proved require crossing != 0
+  claim result.is_empty() == laws.may_cross(party, conditions, from, crossing)
+
   absent = crossing & ~from.bank(party, is_far: from.is_rope_across)
   if absent != 0 {
     return group.members(absent).map(member => Fault.wrong_bank(member))

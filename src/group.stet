@@ -25,6 +25,8 @@ pub fn first(count: Int) -> Group {
 }
 
 pub fn members(group: Group) -> List<Member> {
+  claim every member: Member { result.has(member) == has(group, member) }
+
   var found = List<Member>()
   for member in 0..max_walkers {
     if has(group, member) { found.push(member) }

@@ -1,7 +1,10 @@
 // Puts the ruling on an attempt into words.
 import ./fault { Breach, Fault }
+import ./group { Group }
 import ./hint
 import ./judge { Progress, Ruling }
+import ./laws
+import ./outlook { Outlook }
 import ./riddle { Party }
 import ./story
 
@@ -24,13 +27,19 @@ pub fn write(heading: Str, ruling: Ruling, with_hint: Bool) -> Text uses nothing
 }
 
 fn outcome(ruling: Ruling) -> Text {
+  claim result.starts_with("Everyone is across")
+    == (ruling.faults.is_empty() and ruling.progress.is_everyone_across())
+
   progress = ruling.progress
   if not ruling.faults.is_empty() {
     "Crossing {progress.crossings.size + 1} isn't allowed."
   } else if progress.is_everyone_across() {
     "Everyone is across in {minutes(progress.minutes)}."
   } else {
-    "Not everyone is across yet, after {minutes(progress.minutes)}."
+    line = "Not everyone is across yet, after {minutes(progress.minutes)}."
+    prove line.bytes[0] != "Everyone is across".bytes[0]
+    prove not line.starts_with("Everyone is across")
+    line
   }
 }
 
@@ -60,4 +69,27 @@ fn timing(progress: Progress) -> Text {
 // `with_noun` would put a comma in a long attempt's total.
 fn minutes(count: Int) -> Text {
   if count == 1 { "1 minute" } else { "{count} minutes" }
+}
+
+// Every quickest schedule gets both lines of praise, and nothing else does.
+pub proof fn praise_is_earned(ahead: Outlook, attempt: [Group]) {
+  require not attempt.has(0), attempt.size <= Size.max_items()
+
+  spec puzzle = ahead.puzzle
+  claim if judge.rule_on(ahead, attempt) returns ruling {
+    (outcome(ruling).starts_with("Everyone is across")
+        and timing(ruling.progress) == "Nobody can do it quicker.")
+      == (laws.solves(puzzle.party, puzzle.conditions, attempt)
+        and laws.minutes(puzzle.party, attempt) == puzzle.answer.minutes)
+  }
+
+  if laws.solves(puzzle.party, puzzle.conditions, attempt) {
+    outlook.nothing_is_left_at_the_end(ahead, attempt)
+    prove every count in 0..=attempt.size {
+      laws.is_legal(puzzle.party, puzzle.conditions, attempt[..count])
+        and ahead.best_total(attempt[..count]) <= ahead.best_total(attempt)
+    } by {
+      outlook.never_improves(ahead, attempt, count)
+    }
+  }
 }
