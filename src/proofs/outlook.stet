@@ -35,6 +35,19 @@ pub proof fn starts_with_the_answer(outlook: Outlook) {
   nothing_is_left_at_the_end(outlook, answer)
 }
 
+pub proof fn the_answer_loses_nothing(outlook: Outlook, at: Size) {
+  require at < outlook.puzzle.answer.crossings.size
+
+  spec answer = outlook.puzzle.answer.crossings
+  claim outlook.loses_nothing(laws.position_after(answer[..at]), answer[at])
+
+  starts_with_the_answer(outlook)
+  nothing_is_left_at_the_end(outlook, answer)
+  never_improves(outlook, answer, at + 1)
+  never_improves(outlook, answer[..at + 1], at)
+  never_improves(outlook, answer[..at], 0)
+}
+
 pub proof fn nothing_is_left_at_the_end(outlook: Outlook, schedule: [Group]) {
   require laws.solves(outlook.puzzle.party, outlook.puzzle.conditions, schedule)
   claim outlook.left(laws.position_after(schedule)) == 0
