@@ -49,9 +49,7 @@ pub fn rule_on(take ahead: Outlook, attempt: [Group]) -> Ruling uses nothing {
 
   proof outlook.starts_with_the_answer(ahead)
   var progress = Progress { outlook: ahead }
-  for at, crossing in attempt {
-    invariant progress.crossings == attempt[..at] and identical(progress.outlook, old ahead)
-
+  for crossing in attempt {
     puzzle = progress.outlook.puzzle
     faults = fault.find(puzzle.party, puzzle.conditions, progress.position, crossing)
     if not faults.is_empty() { return Ruling { progress, faults } }

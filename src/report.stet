@@ -37,7 +37,6 @@ fn outcome(ruling: Ruling) -> Text {
     "Everyone is across in {minutes(progress.minutes)}."
   } else {
     line = "Not everyone is across yet, after {minutes(progress.minutes)}."
-    prove line.bytes[0] != "Everyone is across".bytes[0]
     prove not line.starts_with("Everyone is across")
     line
   }

@@ -122,7 +122,6 @@ pub proof fn no_crossing_wins_time_back(
       laws.can_finish(party, conditions, so_far, time)
     }
   } by {
-    prove so_far + [crossing] + rest.crossings == so_far + ([crossing] + rest.crossings)
     finishes_by(
       party,
       conditions,

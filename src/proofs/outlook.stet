@@ -16,7 +16,6 @@ pub proof fn is_exact(outlook: Outlook, so_far: [Group], time: Int) {
     }
   } by {
     never_improves(outlook, so_far + rest.crossings, so_far.size)
-    prove (so_far + rest.crossings)[..so_far.size] == so_far
     nothing_is_left_at_the_end(outlook, so_far + rest.crossings)
   }
 }
@@ -102,6 +101,8 @@ proof fn is_never_stuck(outlook: Outlook, so_far: [Group]) {
     symmetry.crossings_can_be_mirrored(party, conditions, so_far[..so_far.size - 1], last)
   } else {
     solver.no_schedule_beats(party, conditions, outlook.routes, outlook.puzzle.answer.crossings)
+
+    // The mirror image of the start is the finish, which the answer reaches.
     prove outlook.mirror_after(so_far) == laws.position_after(outlook.puzzle.answer.crossings)
   }
 }
