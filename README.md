@@ -11,7 +11,28 @@ The sheet is one tall picture that fits no size of paper, so a browser may print
     tmp/main --number 3 --text                      # plain text, to read aloud
 
 A party has 4 to 8 walkers, and a riddle takes a fraction of a second. Each sheet shows its number and
-party size, which make it again. The exit code is 2 for a bad option, and 1 if saving fails.
+party size, which make it again. The exit code is 2 for a bad option or an attempt that can't be read,
+and 1 if saving fails.
+
+## Judging an attempt
+`--check ATTEMPT` judges the schedule that a scout calls out, and `--hint` suggests the next crossing.
+Use either or both, with the riddle's `--number` and `--walkers`. They write plain text, which `--out` saves.
+
+    $ tmp/main --walkers 6 --number 39 --check "Milo and Dev, m, Amir Val Ravi Tess" --hint
+    The Bridge at Moose Creek (Riddle 39 for 6 walkers)
+
+    1. Milo and Dev cross in 3 minutes.
+    2. Milo goes back in 2 minutes.
+
+    Crossing 3 isn't allowed.
+    It breaks rule 1 with 4 people on the bridge.
+    It breaks rule 3 on the camp bank.
+    No time has been lost so far.
+    Hint: Milo, Tess and Amir cross in 20 minutes.
+
+Commas separate crossings, which go over and back in turn. Spaces separate walkers, each given by name
+or initial, in any order and either case, and "and" is skipped. A comma always ends a crossing, so type
+that hint as `Milo Tess Amir`. An attempt that's judged exits with 0, whatever the verdict.
 
 ## What's proved
 These hold for every riddle that the program invents, up to the point where it's put into words.
@@ -34,8 +55,19 @@ These hold for every riddle that the program invents, up to the point where it's
   particular, one whose tempting plan is merely slower beats one whose plan can't work, if it has at
   least as many conditions and no more crossings.
 
-The compiler also checks that inventing, telling and drawing can't read the clock, a file or a fresh
-random number.
+These hold for every attempt, once its text has been read into crossings.
+- Judging stops at the first crossing that isn't allowed, or else at the end. The time is the sum of
+  the allowed crossings.
+- The verdict's lines are "Everyone is across" and "Nobody can do it quicker." exactly when the attempt
+  obeys the riddle, gets everyone across and takes the stated total.
+- The crossing that's blamed for losing time is the first after which no way of going on reaches the
+  best total. If none is blamed, that total is still in reach.
+- There's a hint unless everyone is across, and it's an allowed crossing. Any finishing time that was
+  in reach before it is still in reach after it, and nearer. So hint after hint gets everyone across as
+  soon as is still possible.
+
+The compiler also checks that inventing, telling, drawing and judging can't read the clock, a file or
+a fresh random number.
 
 ## Where the proofs stop
 - They're about calls that return, and don't rule out a panic or an endless search. Indexes and
@@ -45,7 +77,8 @@ random number.
 - src/laws.stet says what a legal schedule is. src/promises.stet says it again from the walkers'
   side, and proves that the laws allow nothing harmful and forbid nothing fair. Both read the spec
   as NOTES.md does.
-- Nothing is proved of the words, the pictures or the command line.
+- Apart from those two lines of a verdict, nothing is proved of the words, the pictures or the command
+  line. Putting those lines into the report is only tested.
 
 ## What's only tested
 - That the sentences tell the riddle that was solved. The tests read them back word for word, apart
@@ -60,7 +93,11 @@ random number.
   that Linux may use in its place.
 - That a number keeps its riddle from one release to the next. src/golden/riddles.txt records 25
   riddles, and test/numbers.sh has checksums of the text of 500. The artwork isn't pinned.
-- That inventing finishes.
+- Reading an attempt, and refusing one that can't be read.
+- The rest of a report: its wording, the reasons why a crossing isn't allowed, and which of several
+  equally quick crossings is the hint. The tests compare whole reports with those of a slow referee
+  that has only the riddle's text.
+- That inventing and judging finish.
 - The options, the exit codes and saving.
 
 How the sheet looks was checked by eye. A font that's wider still may not fit.
