@@ -1,9 +1,12 @@
 # Notes
 
 ## Open questions
-- The answer and the hints write three walkers as "Milo, Tess and Amir", but in an attempt a comma ends
-  a crossing. So those words, typed back, are judged as two crossings: Milo over, and Tess and Amir back.
-  That's what the ticket says, and README.md warns of it. Should they be read as one crossing?
+- May two of the names in `--names` share an initial? Invented names never do, but real scouts' often
+  will and the ticket sets no such limit, so they're accepted. Their shirts then differ only in color,
+  and an attempt has to spell those names out.
+- The ticket doesn't rule out a name that's given twice, even in another case, or the name "and". Both
+  are refused, since they'd break rules 6 and 9: a sentence or an attempt couldn't say who is meant.
+  Is that what's wanted?
 
 ## Rules that must always hold
 1. The answer gets everyone across, and the rope goes with every crossing, over and back in turn.
@@ -23,6 +26,7 @@
    riddle, gets everyone across and takes the stated total, whether or not it's the sheet's schedule.
 10. A hint is always an allowed crossing, and following hint after hint gets everyone across as soon
     as is still possible.
+11. Naming the scouts changes only what they're called: it's the same riddle, with the same answer.
 
 ## Other rules
 - Any number of people may go either way with the rope, unless a condition says otherwise. A limit on
@@ -32,7 +36,7 @@
 - The rules about companions apply on the banks and not on the bridge. They apply as soon as a group
   arrives, even if someone is about to turn straight back.
 - Weights are only given if a weight limit is kept.
-- Walking times are different whole minutes from 1 to 20, and names have different initials.
+- Walking times are different whole minutes from 1 to 20, and invented names have different initials.
 - Riddles in which sending back the fastest is merely slower are preferred to those in which it
   can't work, since they're more tempting. For this, others may go back too. It's only a preference,
   and is weighed against having more conditions and a shorter answer.
@@ -49,14 +53,26 @@
 - The sheet is one tall picture, with no page breaks of its own.
 - `--out` replaces a file that's already there.
 
+### Naming the scouts
+- Tabs and line breaks around a name are dropped, like spaces. A comma at either end of the list, or two
+  in a row, makes an empty name, which is refused.
+- Each mistake in a list gets a line on standard error. `--walkers` is only compared with a good list.
+- A scout's skin and shirt are the colors that they have without `--names`.
+- A name is never cut short or split. If one is too wide for its place in the banner, the names there
+  take two rows in turn, and any that's still too wide is set smaller. So are the words of a speech
+  bubble that wouldn't fit its panel. A caption that would be too small to read takes two lines.
+  Invented names need none of this.
+
 ### Attempts and hints
 - `--check` and `--hint` need `--number`, and write plain text. Without `--check`, the attempt is blank.
 - In an attempt, commas separate crossings, and spaces, tabs or line breaks separate walkers. A walker
   is a whole name or an initial. Case doesn't matter, nor does it for "and", which is skipped.
+- A comma always ends a crossing, even in "Milo, Tess and Amir".
+- A whole name comes before an initial, so with scouts called T and Tom, "t" is T.
 - A blank attempt has no crossings. An attempt or a crossing that's only "and" is an empty crossing.
-- A word that names nobody, a walker named twice in a crossing and an empty crossing are refused
-  wherever they come. Each gets a line on standard error, the exit code is 2, and nothing is written or
-  saved. An attempt that's judged exits 0, whatever the verdict.
+- A word that names nobody, an initial that several walkers share, a walker named twice in a crossing
+  and an empty crossing are refused wherever they come. Each gets a line on standard error, the exit
+  code is 2, and nothing is written or saved. An attempt that's judged exits 0, whatever the verdict.
 - Judging stops only at a crossing that isn't allowed, or at the end, even if everyone was across earlier.
 - The report has the title line, the allowed crossings if any, worded as in the answer, and the verdict.
   That begins "Everyone is across in T minutes.", "Not everyone is across yet, after T minutes." or
