@@ -85,6 +85,15 @@ pub fn invent(number: Int, size: PartySize) -> Trap uses nothing {
   best
 }
 
+// Returns the riddle that this number makes for this many walkers, who are named from the fastest
+// to the slowest.
+pub fn invent_for(number: Int, names: [Text]) -> Trap uses nothing {
+  require PartySize.of(names.size) is not none
+
+  trap = invent(number, names.size)
+  Trap { ..trap, puzzle: trap.puzzle.renamed(names) }
+}
+
 fn best_of(shortlist: [Trap]) -> Trap {
   require shortlist.size > 0
   claim any trap in shortlist { identical(trap, result) }

@@ -1,7 +1,7 @@
 // A solved riddle, which has only the conditions that change its answer.
 import ./group { Group }
 import ./laws
-import ./riddle { Condition, Party }
+import ./riddle { Condition, Party, Walker }
 import ./solver { Schedule }
 
 pub type Puzzle {
@@ -63,6 +63,14 @@ pub fn Puzzle.of(party: Party, draft: [Condition]) -> Puzzle? {
   }
 
   Puzzle { party, conditions, answer, shortcuts }
+}
+
+// There's a name for each walker, in the party's order.
+pub fn Puzzle.renamed(self, names: [Text]) -> Puzzle {
+  require names.size == @party.size
+
+  party = List.filled_by(@party.size, member => Walker { ..@party[member], name: names[member] })
+  Puzzle { ..self, party }
 }
 
 pub fn Puzzle.has_kilo_limit(self) -> Bool {

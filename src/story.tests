@@ -47,3 +47,19 @@ test "steps agree in number" {
   expect step(examples.classic(), 0b0001, true) == "A goes back in 1 minute."
   expect step(examples.classic(), 0b0111, false) == "A, B and C cross in 5 minutes."
 }
+
+test "naming the scouts changes nothing in the text but their names" (number: Int) {
+  set_time_limit(120s)
+  trap = inventor.invent(number, 4)
+  invented = trap.puzzle.party.sorted_by(walker => walker.minutes).map(walker => walker.name)
+
+  // Two swap their names, and one is called by a word that every title has.
+  names: List<Text> = [invented[3], "d'Arcy-Jones", "Bridge", invented[0]]
+  expected = words_in(tell(number, trap))
+    .map(word => if invented.find(word) is some(rank) { names[rank] } else { word })
+  expect words_in(tell(number, inventor.invent_for(number, names))) == expected
+}
+
+fn words_in(told: Story) -> List<Text> {
+  told.text().replace(",", " ,").replace("\n", "\n ").split(' ').map(word => Text(word))
+}
