@@ -5,6 +5,7 @@ import ./riddle { Party }
 // Crossings are counted from 1.
 pub type Mistake =
   | names_nobody(crossing: Int, word: Text)
+  | names_several(crossing: Int, word: Text)
   | named_twice(crossing: Int, word: Text)
   | empty(crossing: Int)
 
@@ -30,10 +31,11 @@ pub fn parse(party: Party, text: Str) -> List<Group> {
         not crossings.has(0) and not words.is_empty() and (at == 0 or crossing != 0)
       }
 
-      match who_is(party, word) {
-        none => mistakes.push(:names_nobody(number, word))
-        some(member) if group.has(crossing, member) => mistakes.push(:named_twice(number, word))
-        some(member) => crossing |= group.only(member)
+      match who_answers_to(party, word)[..] {
+        [] => mistakes.push(:names_nobody(number, word))
+        [member] if group.has(crossing, member) => mistakes.push(:named_twice(number, word))
+        [member] => crossing |= group.only(member)
+        else => mistakes.push(:names_several(number, word))
       }
     }
 
@@ -44,15 +46,21 @@ pub fn parse(party: Party, text: Str) -> List<Group> {
   crossings
 }
 
-fn who_is(party: Party, word: Str) -> Member? {
-  party.find_where(walker => {
-    word.equals_no_case_ascii(walker.name) or word.equals_no_case_ascii(walker.name.first_bytes(1))
-  })
+// A whole name comes first, or a scout called T couldn't be named in a party with Tom.
+fn who_answers_to(party: Party, word: Str) -> List<Member> {
+  if party.find_where(walker => word.equals_no_case_ascii(walker.name)) is some(member) {
+    return [member]
+  }
+
+  group.members(group.first(party.size))
+    .filter(member => word.equals_no_case_ascii(party[member].name.first_bytes(1)))
 }
 
 pub fn Mistake.message(self) -> Text {
   match self {
     :names_nobody(crossing, word) => "in crossing {crossing}, \"{word}\" names nobody in the party"
+    :names_several(crossing, word) =>
+      "in crossing {crossing}, \"{word}\" is more than one walker's initial, so give the whole name"
     :named_twice(crossing, word) =>
       "in crossing {crossing}, \"{word}\" names a walker a second time"
     :empty(crossing) => "crossing {crossing} is empty"

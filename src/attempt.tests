@@ -1,8 +1,7 @@
 import ./riddle { Walker }
 
-fn parsed(text: Str) -> List<Group> {
-  names: List<Text> = ["Gita", "Jo", "Anya", "Sam"]
-  parse(names.map(name => Walker { name, minutes: 1, kilos: 40 }), text)
+fn parsed(text: Str, names: Str = "Gita Jo Anya Sam") -> List<Group> {
+  parse(names.words().map(name => Walker { name, minutes: 1, kilos: 40 }), text)
 }
 
 test "walkers go by name or initial, in any order and either case" {
@@ -30,4 +29,16 @@ test "every mistake is found, in order" {
   expect parsed("Bob,, S sam") fails Unreadable {
     mistakes: [:names_nobody(1, "Bob"), :empty(2), :named_twice(3, "sam")],
   }
+}
+
+test "walkers who share an initial go by their whole names" {
+  names = "Tom tess D'Arcy Tommy-Lee"
+  expect parsed("Tess d, TOM, tommy-lee d'arcy", names) == [0b0110, 0b0001, 0b1100]
+  expect parsed("T, Tom Tess t", names) fails Unreadable {
+    mistakes: [:names_several(1, "T"), :names_several(2, "t")],
+  }
+}
+
+test "a name of one letter comes before another walker's initial" {
+  expect parsed("t, Tom, Tess T", "Tom T Tess Jo") == [0b0010, 0b0001, 0b0110]
 }
