@@ -1,4 +1,4 @@
-// bridge [--walkers N] [--number N] [--text] [--check ATTEMPT] [--hint] [--out FILE]
+// bridge [--walkers N] [--number N] [--names LIST] [--text] [--check ATTEMPT] [--hint] [--out FILE]
 import cli
 import io
 import ./attempt
@@ -7,20 +7,24 @@ import ./inventor
 import ./judge
 import ./outlook { Outlook }
 import ./report
+import ./roster
 import ./sheet
 import ./story
 
 // A riddle that's chosen at random gets a number below this, which is short enough to type again.
 const random_numbers = 1_000_000_000
 
+const default_walkers = 5
+
 // Invents a riddle about crossing a bridge with one rope, and draws it and its answer as SVG.
 data Options {
-  walkers: PartySize = 5,  // how many are in the party
-  number: Int?,            // make this riddle, and not a random one
-  text: Bool,              // write plain text, and not SVG
-  check: cli.AnyText?,     // judge crossings such as "Gita and Juno, g, M S" (needs --number)
-  hint: Bool,              // suggest the next crossing (needs --number)
-  out: cli.File?,          // save it here, and don't print it
+  walkers: PartySize?,  // how many are in the party: 5 by default, or as many as --names has
+  number: Int?,         // make this riddle, and not a random one
+  names: cli.AnyText?,  // name the 4 to 8 walkers, fastest first, as in "Priya, Tom, Wen, Leo"
+  text: Bool,           // write plain text, and not SVG
+  check: cli.AnyText?,  // judge crossings such as "Gita and Juno, g, M S" (needs --number)
+  hint: Bool,           // suggest the next crossing (needs --number)
+  out: cli.File?,       // save it here, and don't print it
 }
   where number is not none or check is none, "--check needs --number",
     number is not none or not hint, "--hint needs --number"
@@ -28,6 +32,7 @@ data Options {
 Options is cli.Cli {
   walkers as "-w --walkers N",
   number as "-n --number N",
+  names as "--names LIST",
   check as "--check ATTEMPT",
   out as "-o --out FILE"
 }
@@ -35,12 +40,24 @@ Options is cli.Cli {
 fn main() -> u8 {
   options = cli.read<Options>("bridge") catch e { return cli.report(e) }
   number = options.number else Random.below(random_numbers)
-  trap = inventor.invent(number, options.walkers)
+  trap = if options.names is some(list) {
+    names = roster.parse(list.text()) catch e {
+      return refuse(e.mistakes.map(mistake => mistake.message()))
+    }
+
+    if options.walkers is some(count) and count != names.size {
+      return refuse(["--walkers is {count}, but --names has {names.size} names"])
+    }
+
+    inventor.invent_for(number, names)
+  } else {
+    inventor.invent(number, options.walkers else default_walkers)
+  }
+
   told = story.tell(number, trap)
   output = if options.check is not none or options.hint {
     crossings = attempt.parse(trap.puzzle.party, options.check?.text() else "") catch e {
-      for mistake in e.mistakes { io.print_error("bridge: {mistake.message()}") }
-      return 2
+      return refuse(e.mistakes.map(mistake => mistake.message()))
     }
 
     report.write(told.heading(), judge.rule_on(Outlook.of(trap.puzzle), crossings), options.hint)
@@ -55,4 +72,10 @@ fn main() -> u8 {
   }
 
   0
+}
+
+// Returns the exit code.
+fn refuse(messages: [Text]) -> u8 {
+  for message in messages { io.print_error("bridge: {message}") }
+  2
 }
