@@ -81,7 +81,8 @@ pub fn party(edit rng: Rng, size: PartySize) -> Party {
     }
 
     name = row[rng.below(row.size)]
-    walkers.push(Walker { name, minutes: times[member], kilos: 30 + 5 * rng.below(11) })
+    looks = name.bytes.sum(letter => Int(letter))
+    walkers.push(Walker { name, minutes: times[member], kilos: 30 + 5 * rng.below(11), looks })
   }
 
   walkers

@@ -26,9 +26,9 @@ pub data Spot { x: Int, y: Int }
 // At a scale of 1, a scout is 70 high and 40 wide.
 pub fn scout(party: Party, member: Member, spot: Spot, scale: F64, pose: Pose) -> Html {
   name = party[member].name
-  skin = skins[name.bytes.sum(letter => Int(letter)) % skins.size]
+  skin = skins[party[member].looks % skins.size]
   shirt = shirts[member]
-  initial = lettering.line(name[..1], 0, -20, Style {
+  initial = lettering.line(name[..1].upper_ascii(), 0, -20, Style {
     size: 17,
     color: "#fff",
     weight: :bold,

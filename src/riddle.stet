@@ -6,7 +6,13 @@ import ./laws
 pub type Minutes = Int where 1 <= it <= 60
 pub type Kilos = Int where 1 <= it <= 200
 
-pub data Walker { name: Text, minutes: Minutes, kilos: Kilos }
+pub data Walker {
+  name: Text,
+  minutes: Minutes,
+  kilos: Kilos,
+  looks: Size = 0,  // Picks their skin color, which doesn't change when they're renamed.
+}
+
 pub type Party = List<Walker> where 1 <= it.size <= max_walkers
 
 pub type Condition =

@@ -1,10 +1,16 @@
 import ./draft { PartySize }
 import ./inventor
 import ./reader { Reading }
+import ./roster
 import ./svg { Box, Element, Font }
 
 fn sheet_for(number: Int, size: PartySize, font: Font = :arial) -> Element {
   trap = inventor.invent(number, size)
+  svg.read(draw(trap.puzzle, story.tell(number, trap)), font)
+}
+
+fn named_sheet(number: Int, names: Str, font: Font = :arial) -> Element {
+  trap = inventor.invent_for(number, roster.parse(names))
   svg.read(draw(trap.puzzle, story.tell(number, trap)), font)
 }
 
@@ -177,6 +183,20 @@ test "a scout wears their own initial, and the same color in every picture" {
 
   expect Set.of(colors.values()).size == colors.size
   expect Set.of(colors.keys().map(name => name[0])).size == colors.size
+}
+
+test "a shirt's initial is a capital, however the name was typed" {
+  scouts = named_sheet(1, "priya, d'Arcy, Wen, l").of_class("scout")
+  worn = scouts.map(scout => "{name_of(scout)} {scout.lines()[0]}")
+  expect Set.of(worn).keys() == ["priya P", "d'Arcy D", "Wen W", "l L"]
+}
+
+test "naming the scouts changes none of the sheet's colors" {
+  colors = [sheet_for(1, 4), named_sheet(1, "Priya, Tom, Wen, Leo")].map(sheet => {
+    sheet.all(part => part.attributes.has("fill")).map(part => part.attributes["fill"])
+  })
+
+  expect colors[0] == colors[1]
 }
 
 test "no scout stands in front of another's initial" {
