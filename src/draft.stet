@@ -8,7 +8,7 @@ import ./riddle { Condition, Party, Walker }
 pub type PartySize = Int where 4 <= it <= 8
 
 // The comic strip tells walkers apart by their initials, so a party takes one name from a row.
-const names: List<List<Text>> = [
+pub const names: List<List<Text>> = [
   ["Ada", "Amir", "Anya"],
   ["Bea", "Ben", "Bruno"],
   ["Cleo", "Carlos", "Chen"],

@@ -11,8 +11,20 @@ pub type Weight = normal | bold
 
 pub data Style { size: Int, color: Str = ink, weight: Weight = :normal, anchor: Anchor = :start }
 
-// Returns enough room for the words in the normal weight, in any of those fonts.
-pub fn width(words: Str, size: Int) -> Int { (words.bytes.sum(letter_width) * size).ceil_div(100) }
+// Returns enough room for the words, in any of those fonts.
+pub fn width(words: Str, size: Int, weight: Weight = :normal) -> Int {
+  hundredths = match weight {
+    :normal => words.bytes.sum(letter_width)
+    :bold => words.bytes.sum(bold_letter_width)
+  }
+
+  (hundredths * size).ceil_div(100)
+}
+
+// Returns the style, made smaller if the words wouldn't fit on one line.
+pub fn Style.fitted(self, words: Str, max_width: Int) -> Style {
+  Style { ..self, size: min(@size, 100 * max_width / width(words, 100, @weight)) }
+}
 
 // In hundredths of the font's size.
 table letter_width(letter: u8) -> Int {
@@ -23,6 +35,18 @@ table letter_width(letter: u8) -> Int {
   'm' or 'M' or 'W'         => 99
   'w' or 'A'..='Z'          => 82
   else                      => 64
+}
+
+table bold_letter_width(letter: u8) -> Int {
+  '\'' or 'i' or 'j' or 'l' or ' '       => 35
+  '!' or '-' or 'f' or 'r' or 't'        => 50
+  'c' or 's' or 'z'                      => 60
+  'a' or 'e' or 'k' or 'o' or 'v' or 'y' => 69
+  'E' or 'F' or 'L' or 'T'               => 69
+  'w' or 'M'                             => 100
+  'm' or 'W'                             => 111
+  'A'..='Z'                              => 86
+  else                                   => 72
 }
 
 pub fn line(words: Str, x: Int, baseline: Int, style: Style) -> Html {

@@ -6,6 +6,7 @@ const alphabet = " !',-.0123456789:?ABCDEFGHIJKLMNOPQRSTUVWXYZabcdefghijklmnopqr
 fn check_room(words: Str, size: Int) {
   for face in Font.all {
     expect F64(width(words, size)) >= face.width(words, F64(size), is_bold: false)
+    expect F64(width(words, size, :bold)) >= face.width(words, F64(size), is_bold: true)
   }
 }
 

@@ -10,10 +10,25 @@ import ./story { Story }
 const page_width = 1000
 const margin = 40
 const column = page_width - 2 * margin
-const banner_height = 330
 const gutter = column - 2 * panel_width
 const accent = "#a8322d"
 const faint = "#655c78"
+const label = Style { size: 15, color: "#fff", anchor: :middle }
+const name_label = Style { ..label, size: 17, weight: :bold }
+const spacing = 70  // From the middle of one scout in the banner to the next.
+
+// How the banner sets out the party. Long names take two rows in turn, which doubles their room.
+table Lineup | first_x: Int | name_width: Int | extra_height: Int {
+  one_row    | 50           | spacing - 4     | 0
+  two_rows   | 76           | 2 * spacing - 8 | 20
+}
+
+fn Lineup.of(names: [Text]) -> Lineup {
+  fit = names.all(name => name_label.fitted(name, Lineup.one_row.name_width) == name_label)
+  if fit { :one_row } else { :two_rows }
+}
+
+fn Lineup.banner_height(self) -> Int { 330 + @extra_height }
 
 // The page grows downward, and `bottom` is where the next thing goes.
 type Page { parts: List<Html> = [], bottom: Int = margin }
@@ -36,8 +51,10 @@ pub fn draw(puzzle: Puzzle, told: Story) -> Text uses nothing {
 }
 
 fn Page.add_riddle(edit self, puzzle: Puzzle, told: Story) {
-  @parts.push("<g transform=\"translate({margin} {@bottom})\">\n{banner(puzzle, told)}</g>\n")
-  @bottom += banner_height + 22
+  lineup = Lineup.of(puzzle.party.map(walker => walker.name))
+  picture = banner(puzzle, told, lineup)
+  @parts.push("<g transform=\"translate({margin} {@bottom})\">\n{picture}</g>\n")
+  @bottom += lineup.banner_height() + 22
   for words in told.setting { @write(words, Style { size: 19 }) }
   for at, rule in told.rules {
     @parts.push(lettering.line("{at + 1}.", margin + 8, @bottom + 19, Style {
@@ -86,12 +103,11 @@ fn Page.write(edit self, words: Str, style: Style, indent: Int = 0) {
 }
 
 // The party waits at the bridge, each above their name and figures.
-fn banner(puzzle: Puzzle, told: Story) -> Html {
-  spacing = 70
+fn banner(puzzle: Puzzle, told: Story, lineup: Lineup) -> Html {
   gorge = Gorge {
     width: column,
-    height: banner_height,
-    left: 70 + spacing * puzzle.party.size,
+    height: lineup.banner_height(),
+    left: lineup.first_x + 20 + spacing * puzzle.party.size,
     right: column - 100,
     ground: 226,
   }
@@ -104,19 +120,19 @@ fn banner(puzzle: Puzzle, told: Story) -> Html {
     lettering.line(told.label, 28, 86, Style { size: 16 }),
   ]
 
-  label = Style { size: 15, color: "#fff", anchor: :middle }
   for member, walker in puzzle.party {
-    x = 50 + spacing * member
+    x = lineup.first_x + spacing * member
     parts.push(figure.scout(puzzle.party, member, Spot { x, y: gorge.ground + 14 }, 1.4, :standing))
-    parts.push(lettering.line(walker.name, x, 276, Style { ..label, size: 17, weight: :bold }))
-    parts.push(lettering.line("{walker.minutes} min", x, 296, label))
+    style = name_label.fitted(walker.name, lineup.name_width)
+    parts.push(lettering.line(walker.name, x, 276 + (member % 2) * lineup.extra_height, style))
+    parts.push(lettering.line("{walker.minutes} min", x, 296 + lineup.extra_height, label))
     if puzzle.has_kilo_limit() {
-      parts.push(lettering.line("{walker.kilos} kg", x, 315, label))
+      parts.push(lettering.line("{walker.kilos} kg", x, 315 + lineup.extra_height, label))
     }
   }
 
   """
-    {parts}<rect width="{column}" height="{banner_height}" fill="none" stroke="{ink}" stroke-width="3"/>
+    {parts}<rect width="{column}" height="{gorge.height}" fill="none" stroke="{ink}" stroke-width="3"/>
 
     """
 }

@@ -157,9 +157,26 @@ const samples: List<(Int, PartySize)> = [
   (Int.min_value(), 8),  // Its label is the longest.
 ]
 
+const named_samples: List<(Int, Text)> = [
+  (1, "Priya, Tom, Wen, Leo"),
+  (2, "OOOn, Nnnnl, Emeka, Dddd"),  // These only just fit in one row.
+  (3, "Mary-Jane, D'Arcy, Oscar, Christabella, Bo"),
+  (
+    26,
+    "Christabella, MOHAMMED-ALI, Wilhelmina, Bartholomew, O'Shaughness, Guadalupe, I, Emmanuelle",
+  ),
+]
+
 fn sample_sheet() -> Element {
-  (number, size) = samples[each(0..samples.size)]
-  sheet_for(number, size, each(Font.all))
+  font = each(Font.all)
+  is_named = each(false, true)
+  if is_named {
+    (number, names) = named_samples[each(0..named_samples.size)]
+    named_sheet(number, names, font)
+  } else {
+    (number, size) = samples[each(0..samples.size)]
+    sheet_for(number, size, font)
+  }
 }
 
 fn banner_of(sheet: Element) -> Element {
@@ -221,6 +238,17 @@ test "each scout in the banner stands above their own name and figures" {
     weight: List<Text> = if riddle.kilos.get(name) is some(kilos) { ["{kilos} kg"] } else { [] }
     expect below.map(line => line.text) == [name, "{riddle.minutes[name]} min"] + weight
   }
+}
+
+test "invented names fit in one row of the banner" {
+  expect Lineup.of(each(draft.names)) == :one_row
+}
+
+test "a long name in the banner stays at full size, unless it's very wide" {
+  names: List<Text> = ["Christabella", "Mary-Jane", "WWWWWWWWWWWW", "Bo"]
+  lines = banner_of(named_sheet(1, names.join(","))).of_tag("text")
+  expect lines.filter(line => names.has(line.text)).map(line => line.number("font-size"))
+    == [17.0, 17.0, 9.0, 17.0]
 }
 
 test "the banner names the place, and what it takes to make the riddle again" {
