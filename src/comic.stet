@@ -14,6 +14,8 @@ pub const panel_height = 260
 const gorge = Gorge { width: panel_width, height: panel_height, left: 148, right: 302, ground: 186 }
 const middle = panel_width / 2
 const caption_height = 34
+const caption_width = panel_width - 24
+const min_caption_size = 11
 const scale = 0.75
 const elbow_room = 31  // From the middle of one scout to the next.
 
@@ -115,11 +117,12 @@ fn rope(team: Places, facing: Int) -> Html {
 
 // Draws a speech bubble whose tail ends at `tip`, and keeps it inside the panel.
 fn bubble(words: Str, tip: Spot) -> Html {
-  width = lettering.width(words, 15) + 18
+  style = Style { size: 15, anchor: :middle }.fitted(words, panel_width - 2 * 6 - 18)
+  width = lettering.width(words, style.size) + 18
   left = (tip.x - width / 2).clamp(6, panel_width - 6 - width)
   bottom = min(tip.y - 22, gorge.ground - 76)  // This clears the hats in a back row.
   tail = (tip.x + 4).clamp(left + 10, left + width - 24)
-  text = lettering.line(words, left + width / 2, bottom - 10, Style { size: 15, anchor: :middle })
+  text = lettering.line(words, left + width / 2, bottom - 10, style)
   """
     <g fill="#fff" stroke="{ink}" stroke-width="1.5">
     <rect x="{left}" y="{bottom - 30}" width="{width}" height="30" rx="11"/>
@@ -149,10 +152,18 @@ fn campfire(party: Party, end: Position) -> Html {
   ])
 }
 
+// A caption with many names is set smaller, and takes two lines if one would be too small to read.
+fn caption_lines(caption: Str) -> Html {
+  one_line = Style { size: 16 }.fitted(caption, caption_width)
+  if one_line.size >= min_caption_size { return lettering.line(caption, 12, 23, one_line) }
+
+  (upper, lower) = lettering.halves(caption)
+  style = Style { size: 13 }.fitted(upper, caption_width).fitted(lower, caption_width)
+  "{lettering.line(upper, 12, 15, style)}{lettering.line(lower, 12, 29, style)}"
+}
+
 fn framed(scene: Html, caption: Str, clock: Str) -> Html {
-  // A caption with many names is set smaller, so that it stays on one line.
-  size = min(16, 100 * (panel_width - 24) / lettering.width(caption, 100))
-  heading = lettering.line(caption, 12, 23, Style { size })
+  heading = caption_lines(caption)
   total = lettering.line(clock, panel_width - 12, panel_height - 16, Style {
     size: 16,
     color: "#fff",

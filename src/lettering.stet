@@ -49,6 +49,16 @@ table bold_letter_width(letter: u8) -> Int {
   else                                   => 72
 }
 
+// Splits words into two lines, at the space that makes them most even.
+pub fn halves(words: Str) -> (Str, Str) {
+  spaces = List.filled_by(words.size, at => at).filter(at => words[at] == ' ')
+  middle = spaces.min_by(at => max(width(words[..at], 100), width(words[at + 1..], 100)))
+    else panic("there are two words or more")
+  (words[..middle], words[middle + 1..])
+}
+
+expect halves("WWW i i i") == ("WWW", "i i i")
+
 pub fn line(words: Str, x: Int, baseline: Int, style: Style) -> Html {
   """
     <text x="{x}" y="{baseline}" font-size="{style.size}" font-weight="{style.weight.name}" text-anchor="{style.anchor.name}" fill="{style.color}">{words}</text>

@@ -61,13 +61,19 @@ fn points_right(arrow: Element) -> Bool {
   ends[1] == 1
 }
 
+// A panel ends with its caption's strip, the caption's lines, the total and the frame.
+fn caption_of(panel: Element) -> Text {
+  strip = panel.of_tag("rect").last_items(2)[0].box()
+  panel.of_tag("text").filter(line => strip.holds(line.box())).map(line => line.text).join(" ")
+}
+
 fn reading_of(sheet: Element) -> Reading {
   paragraphs = paragraphs_in(sheet)
   asked = paragraphs.find(story.question) else panic("there's a question")
   panels = sheet.of_class("panel")
   var steps = List<Text>()
   for at, panel in panels[..panels.size - 1] {
-    caption = panel.lines().last_items(2)[0]
+    caption = caption_of(panel)
     steps.push(caption.strip_prefix("{at + 1}. ") else panic("panels are numbered in order"))
   }
 
@@ -83,8 +89,7 @@ fn reading_of(sheet: Element) -> Reading {
 }
 
 // Solves the riddle from the sheet's sentences, and follows the answer through its pictures.
-fn check_sheet(number: Int, size: PartySize) {
-  sheet = sheet_for(number, size)
+fn check_sheet(sheet: Element) {
   reading = reading_of(sheet)
   reading.check()
 
@@ -114,16 +119,16 @@ test "a reader who has only the sheet finds the same answer, and sees it in the 
   number: Int,
 ) {
   set_time_limit(120s)
-  check_sheet(number, 4 + number.floor_mod(2))
+  check_sheet(sheet_for(number, 4 + number.floor_mod(2)))
 }
 
 test "the same goes for large parties" {
   set_time_limit(120s)
-  check_sheet(each(0..4), each(6..=8))
+  check_sheet(sheet_for(each(0..4), each(6..=8)))
 }
 
 test "and for the rare answers in which four cross, or three go back" {
-  check_sheet(each(267, 4934), 5)
+  check_sheet(sheet_for(each(267, 4934), 5))
 }
 
 test "a long remark about the fastest walker is whole, and as large as the others" {
@@ -157,15 +162,25 @@ const samples: List<(Int, PartySize)> = [
   (Int.min_value(), 8),  // Its label is the longest.
 ]
 
+const widest_names = "WWWWWWWWWWWW, MWWWWWWWWWWW, OWWWWWWWWWWW, QWWWWWWWWWWW, HWWWWWWWWWWW"
+
 const named_samples: List<(Int, Text)> = [
   (1, "Priya, Tom, Wen, Leo"),
   (2, "OOOn, Nnnnl, Emeka, Dddd"),  // These only just fit in one row.
   (3, "Mary-Jane, D'Arcy, Oscar, Christabella, Bo"),
+  (3, widest_names),    // A minder says two names in one bubble.
+  (267, widest_names),  // A caption has four names.
   (
     26,
     "Christabella, MOHAMMED-ALI, Wilhelmina, Bartholomew, O'Shaughness, Guadalupe, I, Emmanuelle",
   ),
 ]
+
+test "a sheet with the scouts' own names tells the riddle and shows its answer" {
+  set_time_limit(120s)
+  (number, names) = each(named_samples + [(1, "Tom, Tess, T, Tommy")])
+  check_sheet(named_sheet(number, names))
+}
 
 fn sample_sheet() -> Element {
   font = each(Font.all)
