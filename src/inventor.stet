@@ -5,6 +5,7 @@ import ./group { Member }
 import ./laws
 import ./promises
 import ./puzzle { Puzzle }
+import ./renaming
 import ./riddle { Condition }
 import ./solver { Schedule }
 
@@ -58,6 +59,10 @@ pub fn Trap.tempting_alone(self) -> Schedule? {
 
 pub fn invent(number: Int, size: PartySize) -> Trap uses nothing {
   claim result.puzzle.party.size == size and draft.suits_a_campfire(result.puzzle.party)
+  claim every at in 1..size {
+    result.puzzle.party[at - 1].minutes < result.puzzle.party[at].minutes
+  }
+
   claim every condition in result.puzzle.conditions { draft.makes_sense(condition, size) }
   claim result.puzzle.conditions.any(
     condition => condition is :never_alone_together(_, _) | :never_without(_, _, _)
@@ -88,10 +93,27 @@ pub fn invent(number: Int, size: PartySize) -> Trap uses nothing {
 // Returns the riddle that this number makes for this many walkers, who are named from the fastest
 // to the slowest.
 pub fn invent_for(number: Int, names: [Text]) -> Trap uses nothing {
-  require PartySize.of(names.size) is not none
+  proved require PartySize.of(names.size) is not none
+  spec party = result.puzzle.party
+  claim party.size == names.size and every member, name in names { party[member].name == name }
+  claim every at in 1..party.size { party[at - 1].minutes < party[at].minutes }
+  claim if invent(number, names.size) returns unnamed {
+    renaming.same_but_for_names(unnamed.puzzle.party, party)
+      and result.puzzle.conditions == unnamed.puzzle.conditions
+      and result.puzzle.answer == unnamed.puzzle.answer
+      and result.puzzle.shortcuts == unnamed.puzzle.shortcuts
+      and result.fastest == unnamed.fastest
+      and result.tempting == unnamed.tempting
+  }
 
   trap = invent(number, names.size)
-  Trap { ..trap, puzzle: trap.puzzle.renamed(names) }
+  named = trap.puzzle.renamed(names)
+  proof renaming.changes_no_schedule(
+    trap.puzzle.party,
+    named.party,
+    named.conditions + [:on_every_trip_back(trap.fastest)],
+  )
+  Trap { ..trap, puzzle: named }
 }
 
 fn best_of(shortlist: [Trap]) -> Trap {

@@ -1,6 +1,7 @@
 // A solved riddle, which has only the conditions that change its answer.
 import ./group { Group }
 import ./laws
+import ./renaming
 import ./riddle { Condition, Party, Walker }
 import ./solver { Schedule }
 
@@ -67,9 +68,25 @@ pub fn Puzzle.of(party: Party, draft: [Condition]) -> Puzzle? {
 
 // There's a name for each walker, in the party's order.
 pub fn Puzzle.renamed(self, names: [Text]) -> Puzzle {
-  require names.size == @party.size
+  proved require names.size == @party.size
+  claim renaming.same_but_for_names(@party, result.party)
+  claim every member, name in names { result.party[member].name == name }
+  claim result.conditions == @conditions
+  claim result.answer == @answer and result.shortcuts == @shortcuts
 
   party = List.filled_by(@party.size, member => Walker { ..@party[member], name: names[member] })
+  proof renaming.changes_no_schedule(@party, party, @conditions)
+  prove every at, shortcut in @shortcuts {
+    laws.is_quickest(
+      party,
+      @conditions[..at] + @conditions[at + 1..],
+      shortcut.crossings,
+      shortcut.minutes,
+    )
+  } by {
+    renaming.changes_no_schedule(@party, party, @conditions[..at] + @conditions[at + 1..])
+  }
+
   Puzzle { ..self, party }
 }
 

@@ -9,6 +9,8 @@ pub data Unusable { mistakes: List<Mistake> }
 
 // Returns the names as they were typed, or fails with all of the list's mistakes.
 pub fn parse(text: Str) -> List<Text> {
+  claim if succeeds { 4 <= result.size <= 8 }
+
   names = text.split(',').map(piece => Text(piece.trim()))
   var mistakes = List<Mistake>()
   if PartySize.of(names.size) is none { mistakes.push(:wrong_count(names.size)) }
