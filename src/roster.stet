@@ -11,6 +11,14 @@ pub data Unusable { mistakes: List<Mistake> }
 pub fn parse(text: Str) -> List<Text> {
   claim if succeeds { 4 <= result.size <= 8 }
 
+  // No scout can be mistaken for another, or for the word between two names.
+  claim if succeeds {
+    every at, name in result {
+      not name.equals_no_case_ascii("and")
+        and every other in result[..at] { not name.equals_no_case_ascii(other) }
+    }
+  }
+
   names = text.split(',').map(piece => Text(piece.trim()))
   var mistakes = List<Mistake>()
   if PartySize.of(names.size) is none { mistakes.push(:wrong_count(names.size)) }
