@@ -12,3 +12,10 @@ for walkers in 4 5 6 7 8; do
     grep -q 'The answer: [0-9]* minutes' text
   done
 done
+
+# The longest list of names, in the widest letter.
+names=$(printf '%sWWWWWWWWWWW\n' A B C D E F G H)
+"$PROGRAM" --number 26 --names "$(echo "$names" | paste -s -d , -)" > named
+for name in $names; do
+  grep -q ">$name</text>" named
+done
