@@ -56,7 +56,7 @@
 ### Naming the scouts
 - Tabs and line breaks around a name are dropped, like spaces. A comma at either end of the list, or two
   in a row, makes an empty name, which is refused.
-- Each mistake in a list gets a line on standard error. `--walkers` is only compared with a good list.
+- Each mistake in a list is reported on standard error. `--walkers` is only compared with a good list.
 - A scout's skin and shirt are the colors that they have without `--names`.
 - A name is never cut short or split. If one is too wide for its place in the banner, the names there
   take two rows in turn, and any that's still too wide is set smaller. So are the words of a speech

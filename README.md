@@ -14,9 +14,26 @@ A party has 4 to 8 walkers, and a riddle takes a fraction of a second. Each shee
 party size, which make it again. The exit code is 2 for a bad option or an attempt that can't be read,
 and 1 if saving fails.
 
+## Naming the scouts
+`--names LIST` puts your own scouts in the riddle, from the fastest walker to the slowest.
+
+    tmp/main --names "Priya, Tom, Wen, Leo" --out riddle.svg
+    tmp/main --names "Priya, Tom, Wen, Leo" --number 1 --check "Priya and Tom, p" --hint
+
+It's the riddle that the number makes for a party of that size, and only the names change. To make the
+sheet again or to judge an attempt at it, give the same list in the same order.
+- There are 4 to 8 names, with commas between them, and the spaces around each are dropped. `--walkers`
+  may be left out, and has to agree if it's given.
+- A name has 1 to 12 characters: a letter from A to Z in either case, then such letters, hyphens or
+  apostrophes ('). It's written as you typed it, and its initial is a capital on the shirt.
+- No name can be given twice, even in another case, and nobody can be called "and".
+- Names may share an initial. Those scouts' shirts then differ only in color, and an attempt has to
+  give their whole names.
+
 ## Judging an attempt
 `--check ATTEMPT` judges the schedule that a scout calls out, and `--hint` suggests the next crossing.
-Use either or both, with the riddle's `--number` and `--walkers`. They write plain text, which `--out` saves.
+Use either or both, with the riddle's `--number`, and its `--walkers` or `--names`. They write plain
+text, which `--out` saves.
 
     $ tmp/main --walkers 6 --number 39 --check "Milo and Dev, m, Amir Val Ravi Tess" --hint
     The Bridge at Moose Creek (Riddle 39 for 6 walkers)
@@ -35,7 +52,8 @@ or initial, in any order and either case, and "and" is skipped. A comma always e
 that hint as `Milo Tess Amir`. An attempt that's judged exits with 0, whatever the verdict.
 
 ## What's proved
-These hold for every riddle that the program invents, up to the point where it's put into words.
+These hold for every riddle that the program invents, with or without `--names`, up to the point where
+it's put into words.
 - The answer gets everyone across. Someone takes the rope on each crossing, from the bank that it's on.
 - No crossing is over a load limit, and the rules about companions hold on both banks after each one.
 - The total is the sum of the crossings, each at its slowest member's pace, and no schedule of any
@@ -48,12 +66,18 @@ These hold for every riddle that the program invents, up to the point where it's
   one found if others may go back too. If no time is found for a plan, it has no schedule at all.
   Going alone never works where allowing company doesn't, and is never quicker.
 - The party is the size that was asked for. Its walking times are different, and from 1 to 20
-  minutes, and its names have different initials.
+  minutes, and invented names have different initials.
 - There's a load limit and a rule about companions, and each such rule names different people in
   the party.
 - The riddle is picked from a full shortlist, and isn't plainly worse than another on it. In
   particular, one whose tempting plan is merely slower beats one whose plan can't work, if it has at
   least as many conditions and no more crossings.
+
+These hold for every list of names that's accepted, once it has been split at its commas.
+- The walkers have those names, in order from the fastest to the slowest. Their times and weights, the
+  conditions, the answer and the times without each condition are those of the riddle with the same
+  number and size.
+- There are 4 to 8 names. Whatever their case, no two are the same, and none is "and".
 
 These hold for every attempt, once its text has been read into crossings.
 - Judging stops at the first crossing that isn't allowed, or else at the end. The time is the sum of
@@ -93,6 +117,10 @@ a fresh random number.
   that Linux may use in its place.
 - That a number keeps its riddle from one release to the next. src/golden/riddles.txt records 25
   riddles, and test/numbers.sh has checksums of the text of 500. The artwork isn't pinned.
+- The rest of reading a list of names: splitting it, a name's length and characters, and that a good
+  list is accepted.
+- That naming the scouts changes no other words of the text, and none of the sheet's colors. The
+  tests of the sheet include names of the greatest width, and check that invented names need no extra room.
 - Reading an attempt, and refusing one that can't be read.
 - The rest of a report: its wording, the reasons why a crossing isn't allowed, and which of several
   equally quick crossings is the hint. The tests compare whole reports with those of a slow referee
