@@ -82,13 +82,30 @@ pub proof fn some_crossing_loses_nothing(outlook: Outlook, so_far: [Group]) {
   (earlier, last) = (way[..way.size - 1], way[way.size - 1])
   symmetry.only_the_party_is_across(party, conditions, earlier)
   symmetry.crossings_can_be_mirrored(party, conditions, earlier, last)
-  solver.no_schedule_beats(party, conditions, outlook.routes, earlier)
   from = laws.position_after(so_far)
   prove symmetry.mirror(party, laws.position_after(earlier).after(last)) == from
   prove laws.may_cross(party, conditions, from, last)
   prove symmetry.mirror(party, from.after(last)) == laws.position_after(earlier)
-  prove solver.is_explored(party, conditions, outlook.routes, laws.position_after(earlier))
+  the_last_crossing_loses_nothing(outlook, outlook.mirror_after(so_far), earlier, last)
   prove outlook.loses_nothing(from, last)
+}
+
+// A quickest route gets to its last crossing by a quickest route too.
+proof fn the_last_crossing_loses_nothing(
+  outlook: Outlook,
+  end: Position,
+  earlier: [Group],
+  last: Group,
+) {
+  require outlook.routes.has(end), outlook.routes[end].crossings == earlier + [last]
+  claim outlook.routes.get(laws.position_after(earlier)) is some(route)
+    and route.minutes + laws.pace(outlook.puzzle.party, last) == outlook.routes[end].minutes
+
+  (party, conditions) = (outlook.puzzle.party, outlook.puzzle.conditions)
+  solver.no_schedule_beats(party, conditions, outlook.routes, earlier)
+  prove laws.position_after(earlier).after(last) == end
+  prove laws.may_cross(party, conditions, laws.position_after(earlier), last)
+  prove solver.is_explored(party, conditions, outlook.routes, laws.position_after(earlier))
 }
 
 proof fn is_never_stuck(outlook: Outlook, so_far: [Group]) {
