@@ -69,14 +69,15 @@ it's put into words.
   minutes, and invented names have different initials.
 - There's a load limit and a rule about companions, and each such rule names different people in
   the party.
-- The riddle is picked from a full shortlist, and isn't plainly worse than another on it. In
-  particular, one whose tempting plan is merely slower beats one whose plan can't work, if it has at
-  least as many conditions and no more crossings.
+- The riddle is picked from a shortlist. More conditions count in its favor, and so does a way across
+  that always sends back the fastest walker, with company if need be. It's never picked over a riddle
+  that's better in one of those ways, as good in the other, and has no more crossings.
 
-These hold for every list of names that's accepted, once it has been split at its commas.
-- The walkers have those names, in order from the fastest to the slowest. Their times and weights, the
-  conditions, the answer and the times without each condition are those of the riddle with the same
-  number and size.
+These hold for the names that are read from `--names`. That they're the ones you typed, in the same
+spelling and order, is only tested.
+- The walkers have those names, in order from the fastest to the slowest.
+- Their times and weights, the conditions, the answer and the times without each condition are those
+  of the riddle with the same number and size.
 - There are 4 to 8 names. Whatever their case, no two are the same, and none is "and".
 
 These hold for every attempt, once its text has been read into crossings.
@@ -85,10 +86,9 @@ These hold for every attempt, once its text has been read into crossings.
 - The verdict's lines are "Everyone is across" and "Nobody can do it quicker." exactly when the attempt
   obeys the riddle, gets everyone across and takes the stated total.
 - The crossing that's blamed for losing time is the first after which no way of going on reaches the
-  best total. If none is blamed, that total is still in reach.
-- There's a hint unless everyone is across, and it's an allowed crossing. Any finishing time that was
-  in reach before it is still in reach after it, and nearer. So hint after hint gets everyone across as
-  soon as is still possible.
+  best total. If none is blamed, that total is still in reach after the allowed crossings.
+- There's a hint unless the allowed crossings leave everyone across. It's allowed as the next crossing,
+  and loses no time. So hint after hint gets everyone across as soon as is still possible.
 
 The compiler also checks that inventing, telling, drawing and judging can't read the clock, a file or
 a fresh random number.
@@ -117,8 +117,8 @@ a fresh random number.
   that Linux may use in its place.
 - That a number keeps its riddle from one release to the next. src/golden/riddles.txt records 25
   riddles, and test/numbers.sh has checksums of the text of 500. The artwork isn't pinned.
-- The rest of reading a list of names: splitting it, a name's length and characters, and that a good
-  list is accepted.
+- The rest of reading a list of names: splitting it, keeping the spelling and the order, a name's
+  length and characters, and that a good list is accepted.
 - That naming the scouts changes no other words of the text, and none of the sheet's colors. The
   tests of the sheet include names of the greatest width, and check that invented names need no extra room.
 - Reading an attempt, and refusing one that can't be read.
