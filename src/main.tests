@@ -401,3 +401,54 @@ test "the help shows --names" with scenarios {
     expect run_command("--help").stdout.contains("  --names LIST  ")
   })
 }
+
+test "a report shows the order that the names were given in" with scenarios {
+  answer = "--check 'Priya Tom, Priya, Wen Leo, Tom, Priya Tom'"
+  as_on_the_sheet = """
+    The Bridge at Whistling Gap (Riddle 1 for 4 walkers)
+
+    Priya can cross in 3 minutes, Tom in 5, Wen in 6 and Leo in 11.
+
+    1. Priya and Tom cross in 5 minutes.
+    2. Priya goes back in 3 minutes.
+    3. Wen and Leo cross in 11 minutes.
+    4. Tom goes back in 5 minutes.
+    5. Priya and Tom cross in 5 minutes.
+
+    Everyone is across in 29 minutes.
+    Nobody can do it quicker.
+    """
+  reordered = """
+    The Bridge at Whistling Gap (Riddle 1 for 4 walkers)
+
+    Leo can cross in 3 minutes, Priya in 5, Tom in 6 and Wen in 11.
+
+    Crossing 1 isn't allowed.
+    It breaks rule 2 on the starting bank.
+    No time has been lost so far.
+    """
+  (names, report) = each(("Priya,Tom,Wen,Leo", as_on_the_sheet), ("Leo,Priya,Tom,Wen", reordered))
+  expect_report("--number 1 --names {names} {answer}", report)
+}
+
+test "a hint shows which party it's for, when --walkers is left out" with scenarios {
+  report = """
+    The Bridge at Moose Creek (Riddle 39 for 5 walkers)
+
+    Dev can cross in 1 minute, Amir in 3, Omar in 9, Suki in 15 and Farah in 18.
+
+    Not everyone is across yet, after 0 minutes.
+    No time has been lost so far.
+    Hint: Dev and Amir cross in 3 minutes.
+    """
+  expect_report("--number 39 --hint", report)
+}
+
+test "the help says what --check and --hint have to be given" with scenarios {
+  with_tool(() => {
+    help = run_command("--help").stdout.words().list().join(" ")
+    expect help.contains(
+      "--check and --hint need the sheet's own --walkers, or its --names in the same order."
+    )
+  })
+}
