@@ -1,5 +1,8 @@
 // These tests run the real main on a simulated machine.
+import random
 import server/scenarios { CommandResult, read_file, run_command, write_file }
+import ./draft { PartySize }
+import ./reader { Reading }
 
 fn with_tool(scene: fn()) { scenarios.run(main, autostart: false, scene) }
 
@@ -442,6 +445,32 @@ test "a hint shows which party it's for, when --walkers is left out" with scenar
     Hint: Dev and Amir cross in 3 minutes.
     """
   expect_report("--number 39 --hint", report)
+}
+
+// Returns options that set the party's size, or its names in any order, or leave it to the default.
+fn party_options(size: PartySize?, order: u8?) -> Text {
+  count = size else return ""
+  var rng = random.new(order else return "--walkers {count}")
+  names: List<Text> = ["Priya", "Tom", "Tess", "T", "Wen", "Leo", "Mary-Jane", "Bo"]
+  "--names {rng.sample(names, count).join(",")}"
+}
+
+test "every report has the title and the walking times of the riddle that its options make" (
+  number: Int,
+  size: PartySize?,
+  order: u8?,
+) with scenarios {
+  set_time_limit(120s)
+  riddle = "--number={number} {party_options(size, order)}"
+  with_tool(() => {
+    text = run_command("{riddle} --text").stdout
+    reading = Reading.of_text(text)
+    answer = reading.schedule().map(walkers => walkers.join(" ")).join(", ")
+    opening = "{text.lines()[0]}\n\n{reading.walking_times()}\n\n"
+    for question in ["--hint", "--check ''", "--check '{answer}'"] {
+      expect run_command("{riddle} {question}").stdout.starts_with(opening)
+    }
+  })
 }
 
 test "the help says what --check and --hint have to be given" with scenarios {

@@ -100,6 +100,9 @@ pub fn Reading.puzzle(self) -> Puzzle {
   }
 }
 
+// Returns the sentence that gives the walking times, without the one about weights.
+pub fn Reading.walking_times(self) -> Text { "{@introductions.cut('.').0}." }
+
 pub fn Reading.schedule(self) -> List<List<Text>> {
   walkers = @puzzle().minutes
   @steps.map(step => words_of(step).filter(word => walkers.has(word)))

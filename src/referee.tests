@@ -5,6 +5,7 @@ import ./reader { Reading, in_minutes, step_sentence }
 
 pub data Referee {
   puzzle: Puzzle,
+  walking_times: Text,
   answer: List<List<Text>>,
   allowed: List<List<Text>> = [],
   state: State = State {},
@@ -14,7 +15,11 @@ pub data Referee {
 }
 
 pub fn Referee.new(reading: Reading) -> Referee {
-  Referee { puzzle: reading.puzzle(), answer: reading.schedule() }
+  Referee {
+    puzzle: reading.puzzle(),
+    walking_times: reading.walking_times(),
+    answer: reading.schedule(),
+  }
 }
 
 // Returns every group, with its walkers in the party's order.
@@ -98,7 +103,7 @@ pub fn Referee.hint(self) -> List<Text>? {
 
 // Returns all of a report that has a hint, apart from its title line.
 pub fn Referee.report(self) -> List<Text> {
-  var lines: List<Text> = [""]
+  var lines: List<Text> = ["", @walking_times, ""]
   for at, walkers in @allowed {
     lines.push("{at + 1}. {step_sentence(@puzzle, walkers, at)}")
   }
