@@ -27,6 +27,8 @@
 10. A hint is always an allowed crossing, and following hint after hint gets everyone across as soon
     as is still possible.
 11. Naming the scouts changes only what they're called: it's the same riddle, with the same answer.
+12. Every report gives the names and walking times of the party that it judged, in the riddle's own words.
+13. From one release to the next, every attempt keeps its verdict and its hint.
 
 ## Other rules
 - Any number of people may go either way with the rope, unless a condition says otherwise. A limit on
@@ -74,9 +76,10 @@
   and an empty crossing are refused wherever they come. Each gets a line on standard error, the exit
   code is 2, and nothing is written or saved. An attempt that's judged exits 0, whatever the verdict.
 - Judging stops only at a crossing that isn't allowed, or at the end, even if everyone was across earlier.
-- The report has the title line, the allowed crossings if any, worded as in the answer, and the verdict.
-  That begins "Everyone is across in T minutes.", "Not everyone is across yet, after T minutes." or
-  "Crossing K isn't allowed."
+- The report has the title line, the riddle's sentence of walking times without the weights, the
+  allowed crossings if any, worded as in the answer, and the verdict, with blank lines between them.
+  The verdict begins "Everyone is across in T minutes.", "Not everyone is across yet, after T minutes."
+  or "Crossing K isn't allowed."
 - A crossing that isn't allowed gets a line for each of its walkers on the wrong bank, in the party's
   order. If there's none, it gets a line for each rule that it breaks, with the load or the bank.
 - The next line is about the allowed crossings alone. "Time was first lost at crossing K." names the

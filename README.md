@@ -32,11 +32,13 @@ sheet again or to judge an attempt at it, give the same list in the same order.
 
 ## Judging an attempt
 `--check ATTEMPT` judges the schedule that a scout calls out, and `--hint` suggests the next crossing.
-Use either or both, with the riddle's `--number`, and its `--walkers` or `--names`. They write plain
-text, which `--out` saves.
+Use either or both, with the sheet's `--number`, and its `--walkers`, or its `--names` in the same
+order. They write plain text, which `--out` saves.
 
     $ tmp/main --walkers 6 --number 39 --check "Milo and Dev, m, Amir Val Ravi Tess" --hint
     The Bridge at Moose Creek (Riddle 39 for 6 walkers)
+
+    Milo can cross in 2 minutes, Dev in 3, Val in 4, Ravi in 7, Tess in 10 and Amir in 20.
 
     1. Milo and Dev cross in 3 minutes.
     2. Milo goes back in 2 minutes.
@@ -46,6 +48,10 @@ text, which `--out` saves.
     It breaks rule 3 on the camp bank.
     No time has been lost so far.
     Hint: Milo, Tess and Amir cross in 20 minutes.
+
+The program can't know which sheet you hold, so a slip in those options can't be detected: it just
+judges another riddle. The line below the title gives the party that was judged, in the riddle's own
+words. Compare it with the sheet before you pass on a verdict or a hint.
 
 Commas separate crossings, which go over and back in turn. Spaces separate walkers, each given by name
 or initial, in any order and either case, and "and" is skipped. A comma always ends a crossing, so type
@@ -122,6 +128,8 @@ a fresh random number.
 - That naming the scouts changes no other words of the text, and none of the sheet's colors. The
   tests of the sheet include names of the greatest width, and check that invented names need no extra room.
 - Reading an attempt, and refusing one that can't be read.
+- That a report gives the names and walking times of the party that it judged. The tests compare that
+  line with the riddle's text, for drawn numbers, sizes and orders of names.
 - The rest of a report: its wording, the reasons why a crossing isn't allowed, and which of several
   equally quick crossings is the hint. The tests compare whole reports with those of a slow referee
   that has only the riddle's text.

@@ -17,6 +17,7 @@ const random_numbers = 1_000_000_000
 const default_walkers = 5
 
 // Invents a riddle about crossing a bridge with one rope, and draws it and its answer as SVG.
+// --check and --hint need the sheet's own --walkers, or its --names in the same order.
 data Options {
   walkers: PartySize?,  // how many are in the party: 5 by default, or as many as --names has
   number: Int?,         // make this riddle, and not a random one

@@ -80,6 +80,8 @@ test "a slow attempt is told where it lost time" with scenarios {
   report = """
     The Bridge at Goblin Gully (Riddle 4 for 4 walkers)
 
+    Gus can cross in 1 minute, Max in 3, Diego in 5 and Eli in 10.
+
     1. Diego and Eli cross in 10 minutes.
     2. Eli goes back in 10 minutes.
     3. Gus, Max and Eli cross in 10 minutes.
@@ -94,6 +96,8 @@ test "a crossing may break several rules" with scenarios {
   report = """
     The Bridge at Heron Falls (Riddle 3 for 5 walkers)
 
+    Hugo can cross in 1 minute, Kit in 4, Tariq in 12, Jo in 16 and Max in 17.
+
     Crossing 1 isn't allowed.
     It breaks rule 1 with 145 kg on the bridge.
     It breaks rule 2 on the starting bank.
@@ -105,6 +109,8 @@ test "a crossing may break several rules" with scenarios {
 test "walkers on the wrong bank are named in the party's order" with scenarios {
   report = """
     The Bridge at Heron Falls (Riddle 3 for 5 walkers)
+
+    Hugo can cross in 1 minute, Kit in 4, Tariq in 12, Jo in 16 and Max in 17.
 
     1. Kit and Tariq cross in 12 minutes.
 
@@ -119,6 +125,8 @@ test "walkers on the wrong bank are named in the party's order" with scenarios {
 test "a blank attempt is judged too" with scenarios {
   report = """
     The Bridge at Heron Falls (Riddle 3 for 5 walkers)
+
+    Hugo can cross in 1 minute, Kit in 4, Tariq in 12, Jo in 16 and Max in 17.
 
     Not everyone is across yet, after 0 minutes.
     No time has been lost so far.
@@ -166,6 +174,8 @@ test "a quickest schedule that isn't the sheet's is accepted, and needs no hint"
   report = """
     The Bridge at Whistling Gap (Riddle 1 for 4 walkers)
 
+    Gita can cross in 3 minutes, Juno in 5, Milo in 6 and Sam in 11.
+
     1. Gita and Juno cross in 5 minutes.
     2. Juno goes back in 5 minutes.
     3. Milo and Sam cross in 11 minutes.
@@ -185,6 +195,8 @@ test "a hint follows on from the allowed crossings" with scenarios {
   report = """
     The Bridge at Moose Creek (Riddle 39 for 6 walkers)
 
+    Milo can cross in 2 minutes, Dev in 3, Val in 4, Ravi in 7, Tess in 10 and Amir in 20.
+
     1. Milo and Dev cross in 3 minutes.
     2. Milo goes back in 2 minutes.
 
@@ -201,6 +213,8 @@ test "with no attempt, the hint is the sheet's first crossing" with scenarios {
   report = """
     The Bridge at Windy Chasm (Riddle 4 for 5 walkers)
 
+    Olive can cross in 3 minutes, Vera in 4, Kai in 6, Bea in 9 and Zara in 19.
+
     Not everyone is across yet, after 0 minutes.
     No time has been lost so far.
     Hint: Olive and Bea cross in 9 minutes.
@@ -211,6 +225,8 @@ test "with no attempt, the hint is the sheet's first crossing" with scenarios {
 test "back at the start, the hint needn't be the sheet's" with scenarios {
   report = """
     The Bridge at Windy Chasm (Riddle 4 for 5 walkers)
+
+    Olive can cross in 3 minutes, Vera in 4, Kai in 6, Bea in 9 and Zara in 19.
 
     1. Zara crosses in 19 minutes.
     2. Zara goes back in 19 minutes.
@@ -329,6 +345,8 @@ test "the invented names can be handed out in another order" with scenarios {
 test "the names are used in an attempt and its report" with scenarios {
   expected = """
     The Bridge at Moose Creek (Riddle 39 for 6 walkers)
+
+    Tom can cross in 2 minutes, Ada in 3, Kofi in 4, Noor in 7, Mei in 10 and Luca in 20.
 
     1. Tom and Ada cross in 3 minutes.
     2. Tom goes back in 2 minutes.

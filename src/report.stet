@@ -11,7 +11,9 @@ import ./story
 pub fn write(heading: Str, ruling: Ruling, with_hint: Bool) -> Text uses nothing {
   progress = ruling.progress
   party = progress.outlook.puzzle.party
-  var parts: List<Text> = [heading]
+
+  // A slip in the options makes another party, and the walking times let a leader see that.
+  var parts: List<Text> = [heading, story.walking_times(party)]
   if not progress.crossings.is_empty() {
     parts.push(story.numbered(story.steps(party, progress.crossings)))
   }

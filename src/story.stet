@@ -86,19 +86,19 @@ fn opening(party: Party, place: Str) -> Text {
 
 // Weights are left out unless a rule needs them.
 fn introductions(party: Party, with_weights: Bool) -> Text {
-  lead = party[0]
-  var times: List<Text> = ["{lead.name} can cross in {minutes(lead.minutes)}"]
-  var weights: List<Text> = ["{lead.name} weighs {lead.kilos} kg"]
-  for walker in party[1..] {
-    times.push("{walker.name} in {walker.minutes}")
-    weights.push("{walker.name} {walker.kilos} kg")
-  }
+  if with_weights { "{walking_times(party)} {weights(party)}" } else { walking_times(party) }
+}
 
-  if with_weights {
-    "{listed(times)}. With packs on, {listed(weights)}."
-  } else {
-    "{listed(times)}."
-  }
+pub fn walking_times(party: Party) -> Text {
+  lead = "{party[0].name} can cross in {minutes(party[0].minutes)}"
+  others = party[1..].map(walker => "{walker.name} in {walker.minutes}")
+  "{listed([lead] + others)}."
+}
+
+fn weights(party: Party) -> Text {
+  lead = "{party[0].name} weighs {party[0].kilos} kg"
+  others = party[1..].map(walker => "{walker.name} {walker.kilos} kg")
+  "With packs on, {listed([lead] + others)}."
 }
 
 fn rule(party: Party, condition: Condition, quirk: Str) -> Text {
