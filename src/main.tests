@@ -499,3 +499,27 @@ test "the help says what --check and --hint have to be given" with scenarios {
     )
   })
 }
+
+test "a comma ends a crossing even in the sheet's own wording, and the help warns of it"
+    with scenarios {
+  report = """
+    The Bridge at Moose Creek (Riddle 39 for 6 walkers)
+
+    Milo can cross in 2 minutes, Dev in 3, Val in 4, Ravi in 7, Tess in 10 and Amir in 20.
+
+    1. Milo and Dev cross in 3 minutes.
+    2. Milo goes back in 2 minutes.
+    3. Milo crosses in 2 minutes.
+
+    Crossing 4 isn't allowed.
+    Tess isn't on the bank with the rope.
+    Amir isn't on the bank with the rope.
+    Time was first lost at crossing 3.
+    """
+  answer = "Milo and Dev, Milo, Milo, Tess and Amir, Dev, Dev, Val and Ravi"
+  with_tool(() => {
+    expect run_command("--walkers 6 --number 39 --check '{answer}'")
+      == CommandResult { stdout: "{report}\n" }
+    expect run_command("--help").stdout.contains("a comma always ends a crossing")
+  })
+}
