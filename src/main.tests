@@ -523,3 +523,29 @@ test "a comma ends a crossing even in the sheet's own wording, and the help warn
     expect run_command("--help").stdout.contains("a comma always ends a crossing")
   })
 }
+
+// Returns the help's example of a crossing of three.
+fn crossing_of_three(help: Str) -> Text {
+  for at, piece in help.split('"').list() {
+    is_quoted = at % 2 == 1
+    if is_quoted and piece.words().filter(word => word != "and").size == 3 { return piece }
+  }
+
+  panic("the help shows no crossing of three")
+}
+
+test "any sheet's answer is praised, if it's typed as the help shows a crossing of three" (
+  number: Int,
+  size: PartySize,
+) with scenarios {
+  set_time_limit(120s)
+  riddle = "--number={number} --walkers {size}"
+  with_tool(() => {
+    example = crossing_of_three(run_command("--help").stdout)
+    between = if example.has(',') { ", " } else { " " }
+    schedule = Reading.of_text(run_command("{riddle} --text").stdout).schedule()
+    answer = schedule.map(walkers => walkers.join(between)).join(", ")
+    expect run_command("{riddle} --check '{answer}'").stdout
+      .ends_with("\nNobody can do it quicker.\n")
+  })
+}
