@@ -18,6 +18,7 @@ const default_walkers = 5
 
 // Invents a riddle about crossing a bridge with one rope, and draws it and its answer as SVG.
 // --check and --hint need the sheet's own --walkers, or its --names in the same order.
+// In an attempt, a comma always ends a crossing, so type a crossing of three as "Milo Tess Amir".
 data Options {
   walkers: PartySize?,  // how many are in the party: 5 by default, or as many as --names has
   number: Int?,         // make this riddle, and not a random one
