@@ -383,6 +383,30 @@ test "scouts may share an initial, but an attempt can't use it" with scenarios {
   })
 }
 
+test "the digits on the shirts play no part in an attempt or its report" with scenarios {
+  riddle = "--number 267 --names Tom,Tim,Tess,Quinn,jay"
+  report = """
+    The Bridge at Windy Chasm (Riddle 267 for 5 walkers)
+
+    Tom can cross in 1 minute, Tim in 3, Tess in 4, Quinn in 11 and jay in 20.
+
+    1. Tim and Quinn cross in 11 minutes.
+    2. Tim goes back in 3 minutes.
+    3. Tom, Tim, Tess and jay cross in 20 minutes.
+
+    Everyone is across in 34 minutes.
+    Nobody can do it quicker.
+    """
+  with_tool(() => {
+    expect run_command("{riddle} --check 'Tim q, Tim, Tom Tim Tess j'")
+      == CommandResult { stdout: "{report}\n" }
+    expect run_command("{riddle} --check 'T2 Q'") == CommandResult {
+      exit_code: 2,
+      stderr: "bridge: in crossing 1, \"T2\" names nobody in the party\n",
+    }
+  })
+}
+
 test "a bad list of names is refused, and nothing is written" with scenarios {
   needs = "--names needs 4 to 8 names with commas between them"
   not_a_name = "isn't a name, which has 1 to 12 characters: a letter from A to Z, then such "

@@ -217,10 +217,21 @@ test "a scout wears their own initial, and the same color in every picture" {
   expect Set.of(colors.keys().map(name => name[0])).size == colors.size
 }
 
+// Returns each name with each mark that it wears anywhere on the sheet, in the banner's order.
+fn marks_worn(sheet: Element) -> List<Text> {
+  Set.of(sheet.of_class("scout").map(scout => "{name_of(scout)} {scout.lines().join("")}")).keys()
+}
+
 test "a shirt's initial is a capital, however the name was typed" {
-  scouts = named_sheet(1, "priya, d'Arcy, Wen, l").of_class("scout")
-  worn = scouts.map(scout => "{name_of(scout)} {scout.lines()[0]}")
-  expect Set.of(worn).keys() == ["priya P", "d'Arcy D", "Wen W", "l L"]
+  expect marks_worn(named_sheet(1, "priya, d'Arcy, Wen, l"))
+    == ["priya P", "d'Arcy D", "Wen W", "l L"]
+}
+
+test "scouts who share an initial are numbered on their shirts, fastest first" {
+  expect marks_worn(named_sheet(267, "Tom,Tim,Tess,Quinn,jay"))
+    == ["Tom T1", "Tim T2", "Tess T3", "Quinn Q", "jay J"]
+  expect marks_worn(named_sheet(267, "sam,Bo,S,Ben,Kit"))
+    == ["sam S1", "Bo B1", "S S2", "Ben B2", "Kit K"]
 }
 
 test "naming the scouts changes none of the sheet's colors" {
