@@ -28,7 +28,7 @@ pub fn scout(party: Party, member: Member, spot: Spot, scale: F64, pose: Pose) -
   name = party[member].name
   skin = skins[party[member].looks % skins.size]
   shirt = shirts[member]
-  initial = lettering.line(name[..1].upper_ascii(), 0, -20, Style {
+  initial = lettering.line(mark(party, member), 0, -20, Style {
     size: 17,
     color: "#fff",
     weight: :bold,
@@ -50,6 +50,15 @@ pub fn scout(party: Party, member: Member, spot: Spot, scale: F64, pose: Pose) -
     {initial}</g>
 
     """
+}
+
+// Returns what's written on a scout's shirt.
+fn mark(party: Party, member: Member) -> Text { party[member].name[..1].upper_ascii() }
+
+// Whatever the scouts are called, their shirts tell them apart without the help of color.
+pub proof fn marks_differ(party: Party, first: Member, second: Member) {
+  require first < second < party.size
+  claim mark(party, first) != mark(party, second)
 }
 
 pub fn coil(center: Spot) -> Html {
