@@ -2,7 +2,7 @@
 
 ## Open questions
 - May two of the names in `--names` share an initial? Invented names never do, but real scouts' often
-  will and the ticket sets no such limit, so they're accepted. Their shirts then differ only in color,
+  will and the ticket sets no such limit, so they're accepted. Their shirts then have digits too,
   and an attempt has to spell those names out.
 - The ticket doesn't rule out a name that's given twice, even in another case, or the name "and". Both
   are refused, since they'd break rules 6 and 9: a sentence or an attempt couldn't say who is meant.
@@ -28,7 +28,8 @@
     as is still possible.
 11. Naming the scouts changes only what they're called: it's the same riddle, with the same answer.
 12. Every report gives the names and walking times of the party that it judged, in the riddle's own words.
-13. From one release to the next, every attempt keeps its verdict and its hint.
+13. No two scouts on a sheet have the same mark on their shirts, and each keeps one mark throughout.
+14. From one release to the next, every attempt keeps its verdict and its hint.
 
 ## Other rules
 - Any number of people may go either way with the rope, unless a condition says otherwise. A limit on
@@ -60,6 +61,8 @@
   in a row, makes an empty name, which is refused.
 - Each mistake in a list is reported on standard error. `--walkers` is only compared with a good list.
 - A scout's skin and shirt are the colors that they have without `--names`.
+- A mark with a digit is set smaller where it needs to be, to fit inside the shirt's outline. An initial
+  by itself never is.
 - A name is never cut short or split. If one is too wide for its place in the banner, the names there
   take two rows in turn, and any that's still too wide is set smaller. So are the words of a speech
   bubble that wouldn't fit its panel. A caption that would be too small to read takes two lines.

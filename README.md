@@ -27,8 +27,9 @@ sheet again or to judge an attempt at it, give the same list in the same order.
 - A name has 1 to 12 characters: a letter from A to Z in either case, then such letters, hyphens or
   apostrophes ('). It's written as you typed it, and its initial is a capital on the shirt.
 - No name can be given twice, even in another case, and nobody can be called "and".
-- Names may share an initial. Those scouts' shirts then differ only in color, and an attempt has to
-  give their whole names.
+- Names may share an initial, in either case. Those scouts' shirts then have a digit too, counting
+  from the fastest of them, so Tom, Tim and Tess wear T1, T2 and T3. The digits are only on the shirts:
+  an attempt has to give those scouts' whole names.
 
 ## Judging an attempt
 `--check ATTEMPT` judges the schedule that a scout calls out, and `--hint` suggests the next crossing.
@@ -86,6 +87,9 @@ spelling and order, is only tested.
   of the riddle with the same number and size.
 - There are 4 to 8 names. Whatever their case, no two are the same, and none is "and".
 
+Whatever the scouts are called, no two of them are given the same mark for their shirts. Which mark
+each gets, and drawing it, are only tested.
+
 These hold for every attempt, once its text has been read into crossings.
 - Judging stops at the first crossing that isn't allowed, or else at the end. The time is the sum of
   the allowed crossings.
@@ -107,8 +111,8 @@ a fresh random number.
 - src/laws.stet says what a legal schedule is. src/promises.stet says it again from the walkers'
   side, and proves that the laws allow nothing harmful and forbid nothing fair. Both read the spec
   as NOTES.md does.
-- Apart from those two lines of a verdict, nothing is proved of the words, the pictures or the command
-  line. Putting those lines into the report is only tested.
+- Apart from those two lines of a verdict and the shirts' marks, nothing is proved of the words, the
+  pictures or the command line. Putting those lines into the report is only tested.
 
 ## What's only tested
 - That the sentences tell the riddle that was solved. The tests read them back word for word, apart
@@ -116,7 +120,9 @@ a fresh random number.
 - That the sentence about the fastest walker picks the right one of its four endings, and puts each
   time in its place. The tests read it back too, and work out both times with the plain solver.
 - That the comic strip shows the answer. The tests follow each scout and the rope from panel to
-  panel, and check the shirts' initials and colors, the arrows, the totals and the speech bubbles.
+  panel, and check the shirts' colors, the arrows, the totals and the speech bubbles.
+- That each scout wears the right mark in every picture, and that it fits on the shirt. The tests draw
+  parties that share initials, and try eight names with each letter.
 - That the sheet is well-formed, that the fold has all of the riddle above it and all of the answer
   below, and that no words or panels are cut off or overlap. The tests have their own strict SVG
   reader, which measures a curve by its ends, and text both as Arial and as the wider DejaVu Sans

@@ -1,4 +1,4 @@
-// Draws the scouts. Each has a shirt of their own color, with their initial on it.
+// Draws the scouts. Each has a shirt of their own color, with a mark of their own on it.
 import markup
 import ./group { Member }
 import ./lettering { Style, ink }
@@ -9,6 +9,9 @@ const shirts: List<Text> = [
 ]
 
 const skins: List<Text> = ["#fbd9bd", "#e8b48a", "#c98a5b", "#a4693f", "#f3c7a0"]
+
+const mark_style = Style { size: 17, color: "#fff", weight: :bold, anchor: :middle }
+const mark_width = 22  // The room inside a shirt's outline.
 
 const rope_color = "#ffd21f"
 
@@ -28,12 +31,8 @@ pub fn scout(party: Party, member: Member, spot: Spot, scale: F64, pose: Pose) -
   name = party[member].name
   skin = skins[party[member].looks % skins.size]
   shirt = shirts[member]
-  initial = lettering.line(mark(party, member), 0, -20, Style {
-    size: 17,
-    color: "#fff",
-    weight: :bold,
-    anchor: :middle,
-  })
+  worn = mark(party, member)
+  lettered = lettering.line(worn, 0, -20, mark_style.fitted(worn, mark_width))
 
   """
     <g class="scout" transform="translate({spot.x} {spot.y}) scale({scale})"><title>{name}</title>
@@ -47,18 +46,24 @@ pub fn scout(party: Party, member: Member, spot: Spot, scale: F64, pose: Pose) -
     <path d="M-16 -57H16M-10 -57L-6 -68Q0 -71 6 -68L10 -57Z" fill="{shirt}" stroke-width="2"/>
     </g>
     <path transform="translate({pose.gaze} 0)" d="M-4 -52v1M4 -52v1M-4 -46Q0 -42 4 -46" fill="none" stroke="{ink}" stroke-width="1.8"/>
-    {initial}</g>
+    {lettered}</g>
 
     """
 }
 
-// Returns what's written on a scout's shirt.
-fn mark(party: Party, member: Member) -> Text { party[member].name[..1].upper_ascii() }
+// Returns what's written on a scout's shirt. Those who share an initial are numbered in the party's
+// order, which is from the fastest to the slowest.
+fn mark(party: Party, member: Member) -> Text {
+  initials = party.map(walker => walker.name[0].upper_ascii())
+  initial = initials[member]
+  if initials.count(other => other == initial) == 1 { return "{Char(initial)}" }
+  "{Char(initial)}{initials[..member].count(other => other == initial) + 1}"
+}
 
 // Whatever the scouts are called, their shirts tell them apart without the help of color.
 pub proof fn marks_differ(party: Party, first: Member, second: Member) {
   require first < second < party.size
-  claim mark(party, first) != mark(party, second)
+  claim if mark(party, first) returns one and mark(party, second) returns other { one != other }
 }
 
 pub fn coil(center: Spot) -> Html {
