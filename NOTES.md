@@ -1,13 +1,5 @@
 # Notes
 
-## Open questions
-- May two of the names in `--names` share an initial? Invented names never do, but real scouts' often
-  will and the ticket sets no such limit, so they're accepted. Their shirts then have digits too,
-  and an attempt has to spell those names out.
-- The ticket doesn't rule out a name that's given twice, even in another case, or the name "and". Both
-  are refused, since they'd break rules 6 and 9: a sentence or an attempt couldn't say who is meant.
-  Is that what's wanted?
-
 ## Rules that must always hold
 1. The answer gets everyone across, and the rope goes with every crossing, over and back in turn.
 2. No crossing overloads the bridge, and every condition holds on both banks after every crossing.
@@ -57,6 +49,8 @@
 - `--out` replaces a file that's already there.
 
 ### Naming the scouts
+- Names may share an initial. A name that's given twice, in any case, and the name "and" are refused,
+  since a sentence or an attempt couldn't say who is meant.
 - Tabs and line breaks around a name are dropped, like spaces. A comma at either end of the list, or two
   in a row, makes an empty name, which is refused.
 - Each mistake in a list is reported on standard error. `--walkers` is only compared with a good list.
