@@ -19,3 +19,12 @@ names=$(printf '%sWWWWWWWWWWW\n' A B C D E F G H)
 for name in $names; do
   grep -q ">$name</text>" named
 done
+
+# The same, when they all share the widest initial.
+names=$(printf 'WWWWWWWWWWW%s\n' A B C D E F G H | paste -s -d , -)
+"$PROGRAM" --number 26 --names "$names" > named
+for digit in 1 2 3 4 5 6 7 8; do
+  grep -q ">W$digit</text>" named
+done
+"$PROGRAM" --number 26 --names "$names" --hint | sed -n 3p > times
+grep -q '^WWWWWWWWWWWA can cross in .* and WWWWWWWWWWWH in [0-9]*\.$' times
