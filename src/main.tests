@@ -6,6 +6,26 @@ import ./reader { Reading }
 
 fn with_tool(scene: fn()) { scenarios.run(main, autostart: false, scene) }
 
+// The command succeeds, and prints just these lines. They're given without the last line break.
+fn expect_output(arguments: Str, lines: Str) {
+  with_tool(() => {
+    expect run_command(arguments) == CommandResult { stdout: "{lines}\n" }
+  })
+}
+
+// The command is refused with these messages, one on each line, and it neither prints nor saves
+// anything.
+fn expect_refusal(arguments: Str, messages: Str) {
+  stderr = messages.lines().map(message => "bridge: {message}\n").join("")
+  refused = CommandResult { exit_code: 2, stderr }
+  with_tool(() => {
+    expect run_command(arguments) == refused
+    write_file("saved", "older")
+    expect run_command("{arguments} -o saved") == refused
+    expect read_file("saved") == "older"
+  })
+}
+
 test "it saves what it would have printed" with scenarios {
   with_tool(() => {
     printed = run_command("--number 7 --walkers 4")
@@ -42,12 +62,14 @@ test "saving replaces a longer file, but a refused command leaves it alone" with
   })
 }
 
-test "a random riddle shows the number that makes it again" with scenarios {
+test "a random riddle shows the number that makes it again, with or without names" with scenarios {
+  names = each("", "--names Priya,Tom,Wen,Leo")
   with_tool(() => {
-    first = run_command("").stdout
+    first = run_command(names).stdout
     label = first.cut_text("Riddle ").1 else panic("it has a label")
-    expect run_command("--number {label.cut(' ').0}").stdout == first
-    expect run_command("").stdout != first
+    expect first.starts_with("<svg ") and (names == "" or first.contains(">Wen<"))
+    expect run_command("{names} --number {label.cut(' ').0}").stdout == first
+    expect run_command(names).stdout != first
   })
 }
 
@@ -70,12 +92,6 @@ test "a file that can't be saved is reported" with scenarios {
   })
 }
 
-fn expect_report(arguments: Str, report: Str) {
-  with_tool(() => {
-    expect run_command(arguments) == CommandResult { stdout: "{report}\n" }
-  })
-}
-
 test "a slow attempt is told where it lost time" with scenarios {
   report = """
     The Bridge at Goblin Gully (Riddle 4 for 4 walkers)
@@ -89,7 +105,7 @@ test "a slow attempt is told where it lost time" with scenarios {
     Everyone is across in 30 minutes.
     Time was first lost at crossing 1.
     """
-  expect_report("--walkers 4 --number 4 --check 'Diego Eli, Eli, Gus Max Eli'", report)
+  expect_output("--walkers 4 --number 4 --check 'Diego Eli, Eli, Gus Max Eli'", report)
 }
 
 test "a crossing may break several rules" with scenarios {
@@ -103,7 +119,7 @@ test "a crossing may break several rules" with scenarios {
     It breaks rule 2 on the starting bank.
     No time has been lost so far.
     """
-  expect_report("--walkers 5 --number 3 --check 'T M'", report)
+  expect_output("--walkers 5 --number 3 --check 'T M'", report)
 }
 
 test "walkers on the wrong bank are named in the party's order" with scenarios {
@@ -119,7 +135,7 @@ test "walkers on the wrong bank are named in the party's order" with scenarios {
     Max isn't on the bank with the rope.
     No time has been lost so far.
     """
-  expect_report("--walkers 5 --number 3 --check 'Kit Tariq, Max Kit Hugo'", report)
+  expect_output("--walkers 5 --number 3 --check 'Kit Tariq, Max Kit Hugo'", report)
 }
 
 test "a blank attempt is judged too" with scenarios {
@@ -131,7 +147,7 @@ test "a blank attempt is judged too" with scenarios {
     Not everyone is across yet, after 0 minutes.
     No time has been lost so far.
     """
-  expect_report("-n 3 {each("--check ''", "--check=", "--check ' '")}", report)
+  expect_output("-n 3 {each("--check ''", "--check=", "--check ' '")}", report)
 }
 
 test "a report is the same with --text, and can be saved" with scenarios {
@@ -144,30 +160,20 @@ test "a report is the same with --text, and can be saved" with scenarios {
 }
 
 test "an attempt that can't be read is refused, and nothing is written" with scenarios {
-  (text, message) = each(
+  (text, messages) = each(
     ("T M, T, Kit Bob", `in crossing 3, "Bob" names nobody in the party`),
     ("-Zoë", `in crossing 1, "-Zoë" names nobody in the party`),
     ("T M, Kit k", `in crossing 2, "k" names a walker a second time`),
     ("T M,", "crossing 2 is empty"),
-    (",", "crossing 1 is empty\nbridge: crossing 2 is empty"),
+    (",", "crossing 1 is empty\ncrossing 2 is empty"),
   )
 
-  with_tool(() => {
-    refused = CommandResult { exit_code: 2, stderr: "bridge: {message}\n" }
-    expect run_command("--walkers 5 --number 3 --check '{text}'") == refused
-    write_file("report", "older")
-    expect run_command("-n 3 --check '{text}' -o report") == refused
-    expect read_file("report") == "older"
-  })
+  expect_refusal("{each("--walkers 5 --number 3", "-n 3")} --check '{text}'", messages)
 }
 
 test "a random riddle can't be judged, and has no hints" with scenarios {
-  with_tool(() => {
-    expect run_command("--check ''")
-      == CommandResult { exit_code: 2, stderr: "bridge: --check needs --number (see --help)\n" }
-    expect run_command("--hint")
-      == CommandResult { exit_code: 2, stderr: "bridge: --hint needs --number (see --help)\n" }
-  })
+  expect_refusal("--check ''", "--check needs --number (see --help)")
+  expect_refusal("--hint", "--hint needs --number (see --help)")
 }
 
 test "a quickest schedule that isn't the sheet's is accepted, and needs no hint" with scenarios {
@@ -185,7 +191,7 @@ test "a quickest schedule that isn't the sheet's is accepted, and needs no hint"
     Everyone is across in 29 minutes.
     Nobody can do it quicker.
     """
-  expect_report(
+  expect_output(
     "--walkers 4 --number 1 --check 'Gita and Juno, juno, SAM and Milo, g, J G' --hint",
     report,
   )
@@ -206,7 +212,7 @@ test "a hint follows on from the allowed crossings" with scenarios {
     No time has been lost so far.
     Hint: Milo, Tess and Amir cross in 20 minutes.
     """
-  expect_report("--walkers 6 --number 39 --check 'M D, M, Amir Val Ravi Tess, M' --hint", report)
+  expect_output("--walkers 6 --number 39 --check 'M D, M, Amir Val Ravi Tess, M' --hint", report)
 }
 
 test "with no attempt, the hint is the sheet's first crossing" with scenarios {
@@ -219,7 +225,7 @@ test "with no attempt, the hint is the sheet's first crossing" with scenarios {
     No time has been lost so far.
     Hint: Olive and Bea cross in 9 minutes.
     """
-  expect_report("--walkers 5 --number 4 --hint", report)
+  expect_output("--walkers 5 --number 4 --hint", report)
 }
 
 test "back at the start, the hint needn't be the sheet's" with scenarios {
@@ -235,7 +241,7 @@ test "back at the start, the hint needn't be the sheet's" with scenarios {
     Time was first lost at crossing 1.
     Hint: Vera and Kai cross in 6 minutes.
     """
-  expect_report("--walkers 5 --number 4 --check Zara,Zara --hint", report)
+  expect_output("--walkers 5 --number 4 --check Zara,Zara --hint", report)
 }
 
 test "the help shows both options" with scenarios {
@@ -274,7 +280,7 @@ test "the names set the party's size, and go from the fastest to the slowest" wi
     Without rule 2, they could do it in 28 minutes.
     Without rule 3, they could do it in 28 minutes.
     """
-  expect_report(`--number 1 --names "Priya, Tom, Wen, Leo" --text`, expected)
+  expect_output(`--number 1 --names "Priya, Tom, Wen, Leo" --text`, expected)
 }
 
 test "names are written as they were typed, and --walkers may agree with them" with scenarios {
@@ -308,7 +314,7 @@ test "names are written as they were typed, and --walkers may agree with them" w
     Without rule 2, they could do it in 47 minutes.
     Without rule 3, they could do it in 43 minutes.
     """
-  expect_report(
+  expect_output(
     `--walkers 5 --number 3 --names " Mary-Jane,D'Arcy , oscar,Christabella,Bo " --text`,
     expected,
   )
@@ -339,7 +345,7 @@ test "the invented names can be handed out in another order" with scenarios {
     Without rule 1, they could do it in 10 minutes.
     Without rule 2, they could do it in 16 minutes.
     """
-  expect_report("--number 4 --names Eli,Diego,Max,Gus --text", expected)
+  expect_output("--number 4 --names Eli,Diego,Max,Gus --text", expected)
 }
 
 test "the names are used in an attempt and its report" with scenarios {
@@ -357,30 +363,30 @@ test "the names are used in an attempt and its report" with scenarios {
     No time has been lost so far.
     Hint: Tom, Mei and Luca cross in 20 minutes.
     """
-  expect_report(
+  expect_output(
     `--number 39 --names Tom,Ada,Kofi,Noor,Mei,Luca --check "tom and Ada, T, M L K N" --hint`,
     expected,
   )
 }
 
 test "an invented name means nothing once the scouts are named" with scenarios {
-  with_tool(() => {
-    expect run_command("--number 1 --names Priya,Tom,Wen,Leo --check 'Gita Tom'") == CommandResult {
-      exit_code: 2,
-      stderr: "bridge: in crossing 1, \"Gita\" names nobody in the party\n",
-    }
-  })
+  expect_refusal(
+    "--number 1 --names Priya,Tom,Wen,Leo --check 'Gita Tom'",
+    `in crossing 1, "Gita" names nobody in the party`,
+  )
 }
 
 test "scouts may share an initial, but an attempt can't use it" with scenarios {
+  riddle = "-n 1 --names Tess,Tom,Wen,Leo"
   with_tool(() => {
-    expect run_command("-n 1 --names Tess,Tom,Wen,Leo --check 'tom tess'").stdout
+    expect run_command("{riddle} --check 'tom tess'").stdout
       .contains("\n1. Tess and Tom cross in 5 minutes.\n")
-    expect run_command("-n 1 --names Tess,Tom,Wen,Leo --check 'T W'") == CommandResult {
-      exit_code: 2,
-      stderr: "bridge: in crossing 1, \"T\" is more than one walker's initial, so give the whole name\n",
-    }
   })
+
+  expect_refusal(
+    "{riddle} --check 'T W'",
+    `in crossing 1, "T" is more than one walker's initial, so give the whole name`,
+  )
 }
 
 test "the digits on the shirts play no part in an attempt or its report" with scenarios {
@@ -397,48 +403,25 @@ test "the digits on the shirts play no part in an attempt or its report" with sc
     Everyone is across in 34 minutes.
     Nobody can do it quicker.
     """
-  with_tool(() => {
-    expect run_command("{riddle} --check 'Tim q, Tim, Tom Tim Tess j'")
-      == CommandResult { stdout: "{report}\n" }
-    expect run_command("{riddle} --check 'T2 Q'") == CommandResult {
-      exit_code: 2,
-      stderr: "bridge: in crossing 1, \"T2\" names nobody in the party\n",
-    }
-  })
+  expect_output("{riddle} --check 'Tim q, Tim, Tom Tim Tess j'", report)
+  expect_refusal("{riddle} --check 'T2 Q'", `in crossing 1, "T2" names nobody in the party`)
 }
 
 test "a bad list of names is refused, and nothing is written" with scenarios {
   needs = "--names needs 4 to 8 names with commas between them"
   not_a_name = "isn't a name, which has 1 to 12 characters: a letter from A to Z, then such "
     + "letters, hyphens or apostrophes (')"
-  (arguments, message) = each(
+  (arguments, messages) = each(
     ("Priya,Tom,Wen", "{needs}, and has 3"),
     ("Priya,Tom,Wen,Leo --walkers 5", "--walkers is 5, but --names has 4 names"),
     ("Priya,Tom,R2D2,Leo", "in --names, \"R2D2\" {not_a_name}"),
     ("-Zoë,Tom,Wen,Leo", "in --names, \"-Zoë\" {not_a_name}"),
-    ("''", "{needs}, and has 1\nbridge: in --names, \"\" {not_a_name}"),
+    ("''", "{needs}, and has 1\nin --names, \"\" {not_a_name}"),
     ("Priya,Tom,tom,Leo", `in --names, "tom" is already another scout's name`),
     ("Priya,Tom,And,Leo", `in --names, "And" can't be a name, since that word joins names`),
   )
 
-  with_tool(() => {
-    refused = CommandResult { exit_code: 2, stderr: "bridge: {message}\n" }
-    expect run_command("--number 1 --names {arguments} --text") == refused
-    write_file("riddle", "older")
-    expect run_command("--names {arguments} -o riddle") == refused
-    expect read_file("riddle") == "older"
-  })
-}
-
-test "a random riddle can be named, and its number makes it again" with scenarios {
-  with_tool(() => {
-    names = "--names Priya,Tom,Wen,Leo"
-    first = run_command(names).stdout
-    label = first.cut_text("Riddle ").1 else panic("it has a label")
-    expect first.starts_with("<svg ") and first.contains(">Wen<")
-    expect run_command("{names} --number {label.cut(' ').0}").stdout == first
-    expect run_command(names).stdout != first
-  })
+  expect_refusal(each("--number 1 --names {arguments} --text", "--names {arguments}"), messages)
 }
 
 test "the help shows --names" with scenarios {
@@ -473,7 +456,7 @@ test "a report shows the order that the names were given in" with scenarios {
     No time has been lost so far.
     """
   (names, report) = each(("Priya,Tom,Wen,Leo", as_on_the_sheet), ("Leo,Priya,Tom,Wen", reordered))
-  expect_report("--number 1 --names {names} {answer}", report)
+  expect_output("--number 1 --names {names} {answer}", report)
 }
 
 test "a hint shows which party it's for, when --walkers is left out" with scenarios {
@@ -486,7 +469,7 @@ test "a hint shows which party it's for, when --walkers is left out" with scenar
     No time has been lost so far.
     Hint: Dev and Amir cross in 3 minutes.
     """
-  expect_report("--number 39 --hint", report)
+  expect_output("--number 39 --hint", report)
 }
 
 // Returns options that set the party's size, or its names in any order, or leave it to the default.
@@ -541,9 +524,8 @@ test "a comma ends a crossing even in the sheet's own wording, and the help warn
     Time was first lost at crossing 3.
     """
   answer = "Milo and Dev, Milo, Milo, Tess and Amir, Dev, Dev, Val and Ravi"
+  expect_output("--walkers 6 --number 39 --check '{answer}'", report)
   with_tool(() => {
-    expect run_command("--walkers 6 --number 39 --check '{answer}'")
-      == CommandResult { stdout: "{report}\n" }
     expect run_command("--help").stdout.contains("a comma always ends a crossing")
   })
 }
