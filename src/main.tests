@@ -4,7 +4,7 @@ import server/scenarios { CommandResult, read_file, run_command, write_file }
 import ./draft { PartySize }
 import ./reader { Reading }
 
-fn with_tool(scene: fn()) { scenarios.run(main, autostart: false, scene) }
+pub fn with_tool(scene: fn()) { scenarios.run(main, autostart: false, scene) }
 
 // The command succeeds, and prints just these lines. They're given without the last line break.
 fn expect_output(arguments: Str, lines: Str) {
@@ -244,13 +244,6 @@ test "back at the start, the hint needn't be the sheet's" with scenarios {
   expect_output("--walkers 5 --number 4 --check Zara,Zara --hint", report)
 }
 
-test "the help shows both options" with scenarios {
-  with_tool(() => {
-    help = run_command("--help").stdout
-    expect help.contains("  --check ATTEMPT  ") and help.contains("  --hint  ")
-  })
-}
-
 test "the names set the party's size, and go from the fastest to the slowest" with scenarios {
   expected = """
     The Bridge at Whistling Gap (Riddle 1 for 4 walkers)
@@ -424,12 +417,6 @@ test "a bad list of names is refused, and nothing is written" with scenarios {
   expect_refusal(each("--number 1 --names {arguments} --text", "--names {arguments}"), messages)
 }
 
-test "the help shows --names" with scenarios {
-  with_tool(() => {
-    expect run_command("--help").stdout.contains("  --names LIST  ")
-  })
-}
-
 test "a report shows the order that the names were given in" with scenarios {
   answer = "--check 'Priya Tom, Priya, Wen Leo, Tom, Priya Tom'"
   as_on_the_sheet = """
@@ -498,17 +485,7 @@ test "every report has the title and the walking times of the riddle that its op
   })
 }
 
-test "the help says what --check and --hint have to be given" with scenarios {
-  with_tool(() => {
-    help = run_command("--help").stdout.words().list().join(" ")
-    expect help.contains(
-      "--check and --hint need the sheet's own --walkers, or its --names in the same order."
-    )
-  })
-}
-
-test "a comma ends a crossing even in the sheet's own wording, and the help warns of it"
-    with scenarios {
+test "a comma ends a crossing even in the sheet's own wording" with scenarios {
   report = """
     The Bridge at Moose Creek (Riddle 39 for 6 walkers)
 
@@ -525,32 +502,17 @@ test "a comma ends a crossing even in the sheet's own wording, and the help warn
     """
   answer = "Milo and Dev, Milo, Milo, Tess and Amir, Dev, Dev, Val and Ravi"
   expect_output("--walkers 6 --number 39 --check '{answer}'", report)
-  with_tool(() => {
-    expect run_command("--help").stdout.contains("a comma always ends a crossing")
-  })
 }
 
-// Returns the help's example of a crossing of three.
-fn crossing_of_three(help: Str) -> Text {
-  for at, piece in help.split('"').list() {
-    is_quoted = at % 2 == 1
-    if is_quoted and piece.words().filter(word => word != "and").size == 3 { return piece }
-  }
-
-  panic("the help shows no crossing of three")
-}
-
-test "any sheet's answer is praised, if it's typed as the help shows a crossing of three" (
+test "any sheet's answer is praised, if it's typed with spaces between the walkers" (
   number: Int,
   size: PartySize,
 ) with scenarios {
   set_time_limit(120s)
   riddle = "--number={number} --walkers {size}"
   with_tool(() => {
-    example = crossing_of_three(run_command("--help").stdout)
-    between = if example.has(',') { ", " } else { " " }
     schedule = Reading.of_text(run_command("{riddle} --text").stdout).schedule()
-    answer = schedule.map(walkers => walkers.join(between)).join(", ")
+    answer = schedule.map(walkers => walkers.join(" ")).join(", ")
     expect run_command("{riddle} --check '{answer}'").stdout
       .ends_with("\nNobody can do it quicker.\n")
   })
