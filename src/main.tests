@@ -41,6 +41,44 @@ test "it prints the whole of the riddle that was asked for" with scenarios {
   })
 }
 
+test "a negative number makes a riddle too" with scenarios {
+  expected = """
+    The Bridge at Thunder Gulch (Riddle -12 for 7 walkers)
+
+    At dusk, seven scouts reach Thunder Gulch, and camp is on the other side. Nobody may cross the old bridge without a safety rope, and they have only one. It can't be thrown, so someone has to carry it back. A group can share the rope in either direction, but goes at the pace of its slowest member.
+
+    Pablo can cross in 3 minutes, Mina in 4, Vik in 6, Ben in 11, Nia in 12, Zara in 18 and Freya in 20. With packs on, Pablo weighs 65 kg, Mina 65 kg, Vik 65 kg, Ben 70 kg, Nia 75 kg, Zara 50 kg and Freya 55 kg.
+
+    1. The bridge bears at most 145 kg at a time.
+    2. Vik and Zara would tie each other's bootlaces together, so they can't be on the same bank unless Pablo is there too.
+    3. Zara and Freya get the giggles and can't stop, so they can't be on the same bank unless Ben is there too.
+
+    The rules hold on both banks after every crossing, even if someone is about to turn straight back.
+
+    How quickly can everyone get across?
+
+    The answer: 77 minutes
+
+    1. Pablo and Vik cross in 6 minutes.
+    2. Pablo goes back in 3 minutes.
+    3. Pablo and Mina cross in 4 minutes.
+    4. Pablo goes back in 3 minutes.
+    5. Ben and Freya cross in 20 minutes.
+    6. Vik goes back in 6 minutes.
+    7. Nia and Zara cross in 18 minutes.
+    8. Mina goes back in 4 minutes.
+    9. Pablo and Mina cross in 4 minutes.
+    10. Pablo goes back in 3 minutes.
+    11. Pablo and Vik cross in 6 minutes.
+
+    Always sending back Pablo, the fastest walker, takes 86 minutes at best.
+    Without rule 1, they could do it in 20 minutes.
+    Without rule 2, they could do it in 73 minutes.
+    Without rule 3, they could do it in 71 minutes.
+    """
+  expect_output("--walkers 7 --number -12 --text", expected)
+}
+
 test "a random riddle shows the number that makes it again, with or without names" with scenarios {
   names = each("", "--names Priya,Tom,Wen,Leo")
   with_tool(() => {

@@ -70,6 +70,24 @@ test "a blank attempt is judged too" with scenarios {
   expect_output("-n 3 {each("--check ''", "--check=", "--check ' '")}", report)
 }
 
+test "a long attempt is listed in full, and its total has no comma" with scenarios {
+  crossings = List.filled_by(54, at => {
+    "{at + 1}. Zara {if at % 2 == 0 { "crosses" } else { "goes back" }} in 19 minutes."
+  })
+
+  report = """
+    The Bridge at Windy Chasm (Riddle 4 for 5 walkers)
+
+    Olive can cross in 3 minutes, Vera in 4, Kai in 6, Bea in 9 and Zara in 19.
+
+    {crossings.join("\n")}
+
+    Not everyone is across yet, after 1026 minutes.
+    Time was first lost at crossing 1.
+    """
+  expect_output("--number 4 --check {"Zara,".repeat(53)}Zara", report)
+}
+
 test "a crossing may break several rules" with scenarios {
   report = """
     The Bridge at Heron Falls (Riddle 3 for 5 walkers)
@@ -152,6 +170,21 @@ test "a hint follows on from the allowed crossings" with scenarios {
   expect_output("--walkers 6 --number 39 --check 'M D, M, Amir Val Ravi Tess, M' --hint", report)
 }
 
+test "someone who crosses alone may be told to go straight back" with scenarios {
+  report = """
+    The Bridge at Windy Chasm (Riddle 1 for 5 walkers)
+
+    Theo can cross in 1 minute, Vera in 5, Ravi in 9, Pia in 10 and Anya in 14.
+
+    1. Theo crosses in 1 minute.
+
+    Not everyone is across yet, after 1 minute.
+    Time was first lost at crossing 1.
+    Hint: Theo goes back in 1 minute.
+    """
+  expect_output("--number 1 --check Theo --hint", report)
+}
+
 test "back at the start, the hint needn't be the sheet's" with scenarios {
   report = """
     The Bridge at Windy Chasm (Riddle 4 for 5 walkers)
@@ -166,6 +199,26 @@ test "back at the start, the hint needn't be the sheet's" with scenarios {
     Hint: Vera and Kai cross in 6 minutes.
     """
   expect_output("--walkers 5 --number 4 --check Zara,Zara --hint", report)
+}
+
+test "going back after everyone is across loses time, and gets a hint" with scenarios {
+  report = """
+    The Bridge at Whistling Gap (Riddle 1 for 4 walkers)
+
+    Gita can cross in 3 minutes, Juno in 5, Milo in 6 and Sam in 11.
+
+    1. Gita and Juno cross in 5 minutes.
+    2. Juno goes back in 5 minutes.
+    3. Milo and Sam cross in 11 minutes.
+    4. Gita goes back in 3 minutes.
+    5. Gita and Juno cross in 5 minutes.
+    6. Gita goes back in 3 minutes.
+
+    Not everyone is across yet, after 32 minutes.
+    Time was first lost at crossing 6.
+    Hint: Gita crosses in 3 minutes.
+    """
+  expect_output("--walkers 4 --number 1 --check 'G J, J, S M, G, G J, G' --hint", report)
 }
 
 // Which riddle was judged
@@ -259,6 +312,10 @@ test "an attempt that can't be read is refused, and nothing is written" with sce
   )
 
   expect_refusal("{each("--walkers 5 --number 3", "-n 3")} --check '{text}'", messages)
+}
+
+test "a comma after allowed crossings makes an empty one" with scenarios {
+  expect_refusal("--walkers 4 --number 1 --check 'Gita Juno, Gita,'", "crossing 3 is empty")
 }
 
 test "a random riddle can't be judged, and has no hints" with scenarios {

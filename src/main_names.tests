@@ -157,6 +157,29 @@ test "scouts may share an initial, but an attempt can't use it" with scenarios {
   )
 }
 
+test "an initial is shared whatever the case of the names" with scenarios {
+  expect_refusal(
+    "--number 1 --names Tom,tess,Wen,Leo --check 'T W'",
+    `in crossing 1, "T" is more than one walker's initial, so give the whole name`,
+  )
+}
+
+test "a scout called T can be named in an attempt beside Tom" with scenarios {
+  report = """
+    The Bridge at Whistling Gap (Riddle 1 for 4 walkers)
+
+    Tom can cross in 3 minutes, T in 5, Wen in 6 and Leo in 11.
+
+    1. Tom and T cross in 5 minutes.
+    2. T goes back in 5 minutes.
+
+    Not everyone is across yet, after 10 minutes.
+    No time has been lost so far.
+    Hint: Wen and Leo cross in 11 minutes.
+    """
+  expect_output("--number 1 --names Tom,T,Wen,Leo --check 't tom, T' --hint", report)
+}
+
 test "the digits on the shirts play no part in an attempt or its report" with scenarios {
   riddle = "--number 267 --names Tom,Tim,Tess,Quinn,jay"
   report = """
