@@ -1,18 +1,8 @@
 import ./draft { PartySize }
 import ./inventor
 import ./reader { Reading }
-import ./roster
+import ./samples { each_sheet, sheet_of }
 import ./svg { Box, Element, Font }
-
-fn sheet_for(number: Int, size: PartySize, font: Font = :arial) -> Element {
-  trap = inventor.invent(number, size)
-  svg.read(draw(trap.puzzle, story.tell(number, trap)), font)
-}
-
-fn named_sheet(number: Int, names: Str, font: Font = :arial) -> Element {
-  trap = inventor.invent_for(number, roster.parse(names))
-  svg.read(draw(trap.puzzle, story.tell(number, trap)), font)
-}
 
 fn paragraphs_in(sheet: Element) -> List<Text> {
   sheet.of_class("paragraph").map(paragraph => paragraph.lines().join(" "))
@@ -119,23 +109,23 @@ test "a reader who has only the sheet finds the same answer, and sees it in the 
   number: Int,
 ) {
   set_time_limit(120s)
-  check_sheet(sheet_for(number, 4 + number.floor_mod(2)))
+  check_sheet(sheet_of(:invented(number, 4 + number.floor_mod(2))))
 }
 
 test "the same goes for large parties" {
   set_time_limit(120s)
-  check_sheet(sheet_for(each(0..4), each(6..=8)))
+  check_sheet(sheet_of(:invented(each(0..4), each(6..=8))))
 }
 
 test "and for the rare answers in which four cross, or three go back" {
-  check_sheet(sheet_for(each(267, 4934), 5))
+  check_sheet(sheet_of(:invented(each(267, 4934), 5)))
 }
 
 test "a long remark about the fastest walker is whole, and as large as the others" {
   set_time_limit(120s)
   (number, size) = each((1, 4), (39, 6), (26, 8))
   told = story.tell(number, inventor.invent(number, size))
-  sheet = sheet_for(number, size)
+  sheet = sheet_of(:invented(number, size))
   paragraphs = sheet.of_class("paragraph")
   remarks = paragraphs.last_items(told.remarks.size)
   expect told.remarks[0].contains("if others may go back too")
@@ -146,54 +136,9 @@ test "a long remark about the fastest walker is whole, and as large as the other
   expect Set.of(lines.map(line => line.attributes["font-size"])).size == 1
 }
 
-const samples: List<(Int, PartySize)> = [
-  (0, 4),
-  (1, 6),
-  (2, 7),
-  (26, 8),               // The fastest walker needs company, and then takes over 100 minutes.
-  (39, 6),               // The remark about the fastest walker gives two times.
-  (101, 4),              // A group goes back, a load is full and a minder speaks up.
-  (157, 5),              // It has five rules.
-  (267, 5),              // Four cross together.
-  (194, 8),              // It takes 15 crossings.
-  (1015, 8),             // A long bubble just clears the hats in a back row.
-  (4934, 5),             // Three go back together.
-  (7145, 8),             // It takes 17 crossings.
-  (Int.min_value(), 8),  // Its label is the longest.
-]
-
-const widest_names = "WWWWWWWWWWWW, MWWWWWWWWWWW, OWWWWWWWWWWW, QWWWWWWWWWWW, HWWWWWWWWWWW"
-
-const named_samples: List<(Int, Text)> = [
-  (1, "Priya, Tom, Wen, Leo"),
-  (2, "OOOn, Nnnnl, Emeka, Dddd"),  // These only just fit in one row.
-  (3, "Mary-Jane, D'Arcy, Oscar, Christabella, Bo"),
-  (3, widest_names),    // A minder says two names in one bubble.
-  (267, widest_names),  // A caption has four names.
-  (
-    26,
-    "Christabella, MOHAMMED-ALI, Wilhelmina, Bartholomew, O'Shaughness, Guadalupe, I, Emmanuelle",
-  ),
-  (267, "Tom, Tim, Tess, Quinn, Jay"),
-  (194, "Wen, Will, Wanda, Wes, Willow, Walt, Wendy, Wyn"),  // These have the widest marks.
-]
-
 test "a sheet with the scouts' own names tells the riddle and shows its answer" {
   set_time_limit(120s)
-  (number, names) = each(named_samples + [(1, "Tom, Tess, T, Tommy")])
-  check_sheet(named_sheet(number, names))
-}
-
-fn sample_sheet() -> Element {
-  font = each(Font.all)
-  is_named = each(false, true)
-  if is_named {
-    (number, names) = named_samples[each(0..named_samples.size)]
-    named_sheet(number, names, font)
-  } else {
-    (number, size) = samples[each(0..samples.size)]
-    sheet_for(number, size, font)
-  }
+  check_sheet(sheet_of(each(samples.all.filter(sample => sample is :named(_, _)))))
 }
 
 fn banner_of(sheet: Element) -> Element {
@@ -234,7 +179,7 @@ fn check_shirts(sheet: Element, names: [Text]) {
 
 test "a scout wears their own mark and their own color in every picture" {
   set_time_limit(120s)
-  sheet = sample_sheet()
+  sheet = each_sheet()
   times = reading_of(sheet).puzzle().minutes
   check_shirts(sheet, times.keys().sorted_by(name => times[name]))
 }
@@ -256,14 +201,14 @@ test "the same goes for any party, whichever of them share an initial in either 
     if is_capital { name.upper_ascii() } else { name }
   })
 
-  check_shirts(named_sheet(number, names.join(","), font), names)
+  check_shirts(sheet_of(:named(number, names.join(",")), font), names)
 }
 
 test "every letter's mark fits, with every digit" {
   set_time_limit(120s)
   capital = Char(u8(each(65..=90)))
   names = List.filled_by(8, at => "{capital}{"a".repeat(at)}")
-  check_shirts(named_sheet(0, names.join(","), each(Font.all)), names)
+  check_shirts(sheet_of(:named(0, names.join(",")), each(Font.all)), names)
 }
 
 // Returns each name with each mark that it wears anywhere on the sheet, in the banner's order.
@@ -272,19 +217,19 @@ fn marks_worn(sheet: Element) -> List<Text> {
 }
 
 test "a shirt's initial is a capital, however the name was typed" {
-  expect marks_worn(named_sheet(1, "priya, d'Arcy, Wen, l"))
+  expect marks_worn(sheet_of(:named(1, "priya, d'Arcy, Wen, l")))
     == ["priya P", "d'Arcy D", "Wen W", "l L"]
 }
 
 test "scouts who share an initial are numbered on their shirts, fastest first" {
-  expect marks_worn(named_sheet(267, "Tom,Tim,Tess,Quinn,jay"))
+  expect marks_worn(sheet_of(:named(267, "Tom,Tim,Tess,Quinn,jay")))
     == ["Tom T1", "Tim T2", "Tess T3", "Quinn Q", "jay J"]
-  expect marks_worn(named_sheet(267, "sam,Bo,S,Ben,Kit"))
+  expect marks_worn(sheet_of(:named(267, "sam,Bo,S,Ben,Kit")))
     == ["sam S1", "Bo B1", "S S2", "Ben B2", "Kit K"]
 }
 
 test "naming the scouts changes none of the sheet's colors" {
-  colors = [sheet_for(1, 4), named_sheet(1, "Priya, Tom, Wen, Leo")].map(sheet => {
+  colors = [sheet_of(:invented(1, 4)), sheet_of(:named(1, "Priya, Tom, Wen, Leo"))].map(sheet => {
     sheet.all(part => part.attributes.has("fill")).map(part => part.attributes["fill"])
   })
 
@@ -293,7 +238,7 @@ test "naming the scouts changes none of the sheet's colors" {
 
 test "no scout stands in front of another's mark" {
   set_time_limit(120s)
-  scouts = sample_sheet().of_class("scout")
+  scouts = each_sheet().of_class("scout")
   boxes = scouts.map(scout => scout.box())
   for at, scout in scouts {
     mark = scout.of_tag("text")[0].box()
@@ -303,7 +248,7 @@ test "no scout stands in front of another's mark" {
 
 test "each scout in the banner stands above their own name and figures" {
   set_time_limit(120s)
-  sheet = sample_sheet()
+  sheet = each_sheet()
   (banner, riddle) = (banner_of(sheet), reading_of(sheet).puzzle())
   expect banner.of_class("scout").map(name_of) == riddle.minutes.keys()
   for scout in banner.of_class("scout") {
@@ -321,21 +266,21 @@ test "invented names fit in one row of the banner" {
 
 test "a long name in the banner stays at full size, unless it's very wide" {
   names: List<Text> = ["Christabella", "Mary-Jane", "WWWWWWWWWWWW", "Bo"]
-  lines = banner_of(named_sheet(1, names.join(","))).of_tag("text")
+  lines = banner_of(sheet_of(:named(1, names.join(",")))).of_tag("text")
   expect lines.filter(line => names.has(line.text)).map(line => line.number("font-size"))
     == [17.0, 17.0, 9.0, 17.0]
 }
 
 test "the banner names the place, and what it takes to make the riddle again" {
   (number, size) = each((12, 4), (-7, 6))
-  sheet = sheet_for(number, size)
+  sheet = sheet_of(:invented(number, size))
   expect banner_of(sheet).lines().first_items(2)
     == ["The Bridge at {reading_of(sheet).place()}", "Riddle {number} for {size} walkers"]
 }
 
 test "the fold has all of the riddle above it, and all of the answer below" {
   set_time_limit(120s)
-  sheet = sample_sheet()
+  sheet = each_sheet()
   folds = sheet.children.filter(part => part.attributes.has("stroke-dasharray"))
   expect folds.size == 1
   fold = folds[0].box()
@@ -364,7 +309,7 @@ fn contents_of(sheet: Element) -> List<Element> {
 
 test "nothing is cut off by the edge of the sheet" {
   set_time_limit(120s)
-  sheet = sample_sheet()
+  sheet = each_sheet()
   (width, height) = (sheet.number("width"), sheet.number("height"))
   page = Box { left: 0.0, top: 0.0, right: width, bottom: height }
   expect sheet.tag == "svg" and sheet.attributes["xmlns"] == "http://www.w3.org/2000/svg"
@@ -374,14 +319,14 @@ test "nothing is cut off by the edge of the sheet" {
 }
 
 test "a long rule isn't cut off on a machine that doesn't have Arial" {
-  sheet = sheet_for(13, 4, :dejavu)
+  sheet = sheet_of(:invented(13, 4), :dejavu)
   cut_off = sheet.of_tag("text").filter(line => line.box().right > sheet.number("width"))
   expect cut_off.map(line => line.text) == []
 }
 
 test "the sheet reads across and down, and no part of it covers another" {
   set_time_limit(120s)
-  boxes = contents_of(sample_sheet())
+  boxes = contents_of(each_sheet())
     .flat_map(part => if part.is_a("paragraph") { part.children } else { [part] })
     .map(part => part.box())
   for at, box in boxes {
@@ -394,7 +339,7 @@ test "the sheet reads across and down, and no part of it covers another" {
 
 test "each picture keeps inside its frame, and its words cover no scout or other words" {
   set_time_limit(120s)
-  sheet = sample_sheet()
+  sheet = each_sheet()
   for picture in [banner_of(sheet)] + sheet.of_class("panel") {
     frame = picture.children.last() else panic("there's a frame")
     expect frame.tag == "rect" and frame.attributes["fill"] == "none"
@@ -430,7 +375,7 @@ fn speech_in(panel: Element) -> (Text, Text)? {
 
 test "what a scout says is true of that scout and that crossing" {
   set_time_limit(120s)
-  sheet = sample_sheet()
+  sheet = each_sheet()
   (reading, panels) = (reading_of(sheet), sheet.of_class("panel"))
   (riddle, schedule) = (reading.puzzle(), reading.schedule())
   expect speech_in(panels[0]) is not none
