@@ -1,5 +1,6 @@
 import ./draft
 import ./svg { Box, Font }
+import ./viewer
 
 // No load limit lets more than five cross together.
 fn longest_caption(names: [Text]) -> Html {
@@ -16,6 +17,6 @@ test "a caption of invented names stays on one line" {
 test "the widest caption of all keeps to its strip, and is large enough to read" {
   drawn = longest_caption(List.filled(5, "W".repeat(12)))
   caption = svg.read("<g>{drawn.xml()}</g>", each(Font.all))
-  expect Box { left: 0.0, top: 0.0, right: 450.0, bottom: 34.0 }.holds(caption.box())
+  expect Box { left: 0.0, top: 0.0, right: viewer.panel_end, bottom: 34.0 }.holds(caption.box())
   expect caption.children.map(line => line.number("font-size")) == [10.0, 10.0]
 }

@@ -1,14 +1,8 @@
 import ./draft { PartySize }
 import ./inventor
-import ./reader { Reading }
 import ./samples { each_sheet, sheet_of }
 import ./svg { Box, Element, Font }
-
-fn paragraphs_in(sheet: Element) -> List<Text> {
-  sheet.of_class("paragraph").map(paragraph => paragraph.lines().join(" "))
-}
-
-fn name_of(scout: Element) -> Text { scout.of_tag("title")[0].text }
+import ./viewer { banner_of, name_of, paragraphs_in, reading_of, scouts_in }
 
 test "the sheet has every sentence of the riddle, and labels each walker" {
   (number, size) = (each(0..3), each(4..=8))
@@ -24,15 +18,6 @@ test "the sheet has every sentence of the riddle, and labels each walker" {
     weight = if trap.puzzle.has_kilo_limit() { "|{walker.kilos} kg" } else { "" }
     expect lines.contains("|{walker.name}|{walker.minutes} min{weight}|")
   }
-}
-
-// Returns the names of the scouts who are drawn in a panel between these distances from its left.
-fn scouts_in(panel: Element, left: F64, right: F64) -> List<Text> {
-  edge = panel.box().left
-  panel.of_class("scout")
-    .filter(scout => left <= scout.box().middle() - edge < right)
-    .map(name_of)
-    .sorted()
 }
 
 // The one rope touches all who are crossing, and nobody else.
@@ -51,33 +36,6 @@ fn points_right(arrow: Element) -> Bool {
   ends[1] == 1
 }
 
-// A panel ends with its caption's strip, the caption's lines, the total and the frame.
-fn caption_of(panel: Element) -> Text {
-  strip = panel.of_tag("rect").last_items(2)[0].box()
-  panel.of_tag("text").filter(line => strip.holds(line.box())).map(line => line.text).join(" ")
-}
-
-fn reading_of(sheet: Element) -> Reading {
-  paragraphs = paragraphs_in(sheet)
-  asked = paragraphs.find(story.question) else panic("there's a question")
-  panels = sheet.of_class("panel")
-  var steps = List<Text>()
-  for at, panel in panels[..panels.size - 1] {
-    caption = caption_of(panel)
-    steps.push(caption.strip_prefix("{at + 1}. ") else panic("panels are numbered in order"))
-  }
-
-  Reading {
-    opening: paragraphs[0],
-    introductions: paragraphs[1],
-    rules: paragraphs[2..asked - 1],
-    closing: paragraphs[asked - 1..asked + 1],
-    verdict: paragraphs[asked + 1],
-    steps,
-    remarks: paragraphs[asked + 2..],
-  }
-}
-
 // Solves the riddle from the sheet's sentences, and follows the answer through its pictures.
 fn check_sheet(sheet: Element) {
   reading = reading_of(sheet)
@@ -91,9 +49,9 @@ fn check_sheet(sheet: Element) {
     near.retain(name => not walkers.has(name))
     far.retain(name => not walkers.has(name))
     elapsed += walkers.map(name => times[name]).max() else panic("somebody crosses")
-    expect scouts_in(panel, 0.0, 148.0) == near
-    expect scouts_in(panel, 148.0, 302.0) == walkers.sorted()
-    expect scouts_in(panel, 302.0, 450.0) == far.sorted()
+    expect scouts_in(panel, :starting_bank) == near
+    expect scouts_in(panel, :bridge) == walkers.sorted()
+    expect scouts_in(panel, :camp_bank) == far.sorted()
     expect panel.lines().last() == "Total: {elapsed} min"
     check_rope(panel, walkers)
     expect points_right(panel.of_class("arrow")[0]) == (at % 2 == 0)
@@ -101,7 +59,7 @@ fn check_sheet(sheet: Element) {
   }
 
   campfire = panels[panels.size - 1]
-  expect scouts_in(campfire, 130.0, 450.0) == times.keys().sorted()
+  expect scouts_in(campfire, :campsite) == times.keys().sorted()
   expect campfire.lines().last_items(2) == ["Everyone is across!", "Total: {elapsed} min"]
 }
 
@@ -139,10 +97,6 @@ test "a long remark about the fastest walker is whole, and as large as the other
 test "a sheet with the scouts' own names tells the riddle and shows its answer" {
   set_time_limit(120s)
   check_sheet(sheet_of(each(samples.all.filter(sample => sample is :named(_, _)))))
-}
-
-fn banner_of(sheet: Element) -> Element {
-  sheet.children.first_where(part => part.tag == "g") else panic("there's a banner")
 }
 
 // Returns the last of a scout's rectangles, which is painted over their pack.
@@ -382,7 +336,7 @@ test "what a scout says is true of that scout and that crossing" {
   for at, walkers in schedule {
     (speaker, words) = speech_in(panels[at]) else continue
     (is_crossing, is_back) = (walkers.has(speaker), at % 2 == 1)
-    banks = [scouts_in(panels[at], 0.0, 148.0), scouts_in(panels[at], 302.0, 450.0)]
+    banks = [scouts_in(panels[at], :starting_bank), scouts_in(panels[at], :camp_bank)]
     is_true = match words.trim_suffix("!").words().list()[..] {
       ["Behave,", a, "and", b] => riddle.rules.has(:minded(a, b, speaker))
         and banks.any(bank => bank.has(a) and bank.has(b) and bank.has(speaker))
