@@ -6,7 +6,7 @@ import ./judge { Progress, Ruling }
 import ./laws
 import ./outlook { Outlook }
 import ./riddle { Party }
-import ./story
+import ./story { minutes }
 
 pub fn write(heading: Str, ruling: Ruling, with_hint: Bool) -> Text uses nothing {
   progress = ruling.progress
@@ -65,11 +65,6 @@ fn timing(progress: Progress) -> Text {
     none if progress.is_everyone_across() => "Nobody can do it quicker."
     none => "No time has been lost so far."
   }
-}
-
-// `with_noun` would put a comma in a long attempt's total.
-fn minutes(count: Int) -> Text {
-  if count == 1 { "1 minute" } else { "{count} minutes" }
 }
 
 // Every quickest schedule gets both lines of praise, and nothing else does.

@@ -110,8 +110,7 @@ fn rule(party: Party, condition: Condition, quirk: Str) -> Text {
     :never_without(a, b, minder) =>
       "{party[a].name} and {party[b].name} {quirk}, so they can't be on the same bank unless "
         + "{party[minder].name} is there too."
-    :on_every_trip_back(member) => "{party[member].name} has to be on every trip back."
-    :alone_on_every_trip_back(member) => "{party[member].name} has to make every trip back alone."
+    :on_every_trip_back(_) | :alone_on_every_trip_back(_) => panic("no riddle has such a rule")
   }
 }
 
@@ -143,7 +142,10 @@ fn warning(trap: Trap) -> Text {
   }
 }
 
-fn minutes(count: Int) -> Text { count.with_noun("minute") }
+// `with_noun` would put a comma in a long attempt's total.
+pub fn minutes(count: Int) -> Text {
+  if count == 1 { "1 minute" } else { "{count} minutes" }
+}
 
 fn listed(items: [Text]) -> Text {
   require items.size > 0
