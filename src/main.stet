@@ -56,17 +56,16 @@ fn main() -> u8 {
     inventor.invent(number, options.walkers else default_walkers)
   }
 
-  told = story.tell(number, trap)
   output = if options.check is not none or options.hint {
     crossings = attempt.parse(trap.puzzle.party, options.check?.text() else "") catch e {
       return refuse(e.mistakes.map(mistake => mistake.message()))
     }
 
-    report.write(told.heading(), judge.rule_on(Outlook.of(trap.puzzle), crossings), options.hint)
+    report.write(number, judge.rule_on(Outlook.of(trap.puzzle), crossings), options.hint)
   } else if options.text {
-    told.text()
+    story.tell(number, trap).text()
   } else {
-    sheet.draw(trap.puzzle, told)
+    sheet.draw(trap.puzzle, story.tell(number, trap))
   }
 
   io.save_or_print(options.out?.path(), add => add(output)) catch e {

@@ -6,14 +6,15 @@ import ./judge { Progress, Ruling }
 import ./laws
 import ./outlook { Outlook }
 import ./riddle { Party }
-import ./story { minutes }
+import ./story { Heading, minutes }
 
-pub fn write(heading: Str, ruling: Ruling, with_hint: Bool) -> Text uses nothing {
+pub fn write(number: Int, ruling: Ruling, with_hint: Bool) -> Text uses nothing {
   progress = ruling.progress
-  party = progress.outlook.puzzle.party
+  puzzle = progress.outlook.puzzle
+  party = puzzle.party
 
   // A slip in the options makes another party, and the walking times let a leader see that.
-  var parts: List<Text> = [heading, story.walking_times(party)]
+  var parts: List<Text> = [Heading.of(number, puzzle).line(), story.walking_times(party)]
   if not progress.crossings.is_empty() {
     parts.push(story.numbered(story.steps(party, progress.crossings)))
   }

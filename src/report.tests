@@ -19,20 +19,22 @@ fn Move.choose(self, referee: Referee) -> List<Text>? {
   groups[Int(pick) % groups.size]
 }
 
-fn report_on(outlook: Outlook, text: Str) -> Text {
-  write("Title", judge.rule_on(outlook, attempt.parse(outlook.puzzle.party, text)), with_hint: true)
+fn report_on(number: Int, outlook: Outlook, text: Str) -> Text {
+  write(number, judge.rule_on(outlook, attempt.parse(outlook.puzzle.party, text)), with_hint: true)
 }
 
 // Compares the whole report with the referee's, after each crossing.
 fn check_moves(number: Int, size: PartySize, moves: [Move]) {
   trap = inventor.invent(number, size)
   outlook = Outlook.of(trap.puzzle)
-  var referee = Referee(Reading.of_text(story.tell(number, trap).text())), called = List<Text>()
+  told = story.tell(number, trap).text()
+  var referee = Referee(Reading.of_text(told)), called = List<Text>()
   for move in moves {
     while move.choose(referee) is some(walkers) {
       referee.hear(walkers)
       called.push(walkers.reversed().join(" "))
-      expect report_on(outlook, called.join(", ")) == "Title\n{referee.report().join("\n")}\n"
+      expect report_on(number, outlook, called.join(", "))
+        == "{told.lines()[0]}\n{referee.report().join("\n")}\n"
 
       // Once judging has stopped, the hint stays the same however often it's followed.
       if move is not :follow_all_hints or not referee.objections.is_empty() { break }
@@ -55,7 +57,7 @@ test "it agrees for each size of party, on and off the sheet's schedule" {
 }
 
 fn report_on_riddle(number: Int, size: PartySize, text: Str) -> Text {
-  report_on(Outlook.of(inventor.invent(number, size).puzzle), text)
+  report_on(number, Outlook.of(inventor.invent(number, size).puzzle), text)
 }
 
 test "one minute is singular" {

@@ -41,7 +41,7 @@ pub fn draw(puzzle: Puzzle, told: Story) -> Text uses nothing {
   height = page.bottom + margin
   svg: Html = """
     <svg xmlns="http://www.w3.org/2000/svg" width="{page_width}" height="{height}" viewBox="0 0 {page_width} {height}" font-family="{lettering.font}" stroke-linecap="round" stroke-linejoin="round">
-    <title>{told.title}</title>
+    <title>{told.heading.title}</title>
     <defs>{scenery.gradients()}</defs>
     <rect width="{page_width}" height="{height}" fill="#fffdf7"/>
     {page.parts}</svg>
@@ -116,8 +116,8 @@ fn banner(puzzle: Puzzle, told: Story, lineup: Lineup) -> Html {
     gorge.draw(:dusk, scenery.sun(Spot { x: 790, y: 150 }, 46)),
     scenery.tent(Spot { x: column - 46, y: gorge.ground }),
     figure.coil(Spot { x: gorge.left - 26, y: gorge.ground + 8 }),
-    lettering.line(told.title, 26, 58, Style { size: 42, weight: :bold }),
-    lettering.line(told.label, 28, 86, Style { size: 16 }),
+    lettering.line(told.heading.title, 26, 58, Style { size: 42, weight: :bold }),
+    lettering.line(told.heading.label, 28, 86, Style { size: 16 }),
   ]
 
   for member, walker in puzzle.party {

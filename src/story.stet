@@ -2,6 +2,7 @@
 import random
 import ./group { Group }
 import ./inventor { Trap }
+import ./puzzle { Puzzle }
 import ./riddle { Condition, Party }
 
 const places: List<Text> = [
@@ -30,9 +31,32 @@ pub const question = "How quickly can everyone get across?"
 
 pub const both_banks = "The rules hold on both banks after every crossing, even if someone is about to turn straight back."
 
-pub data Story {
+// What's picked just for fun: where the bridge is, and a quirk for each condition.
+data Flavor { place: Text, reasons: List<Text> }
+
+fn Flavor.of(number: Int, puzzle: Puzzle) -> Flavor {
+  // The words have their own random stream, so that rewording never changes a number's riddle.
+  var rng = random.stream(number, 100 + puzzle.party.size)
+  place = places[rng.below(places.size)]
+  Flavor { place, reasons: rng.sample(quirks, puzzle.conditions.size) }
+}
+
+pub data Heading {
   title: Text,
-  label: Text,          // What it takes to make this riddle again.
+  label: Text,  // What it takes to make this riddle again.
+}
+
+pub fn Heading.of(number: Int, puzzle: Puzzle) -> Heading {
+  Heading {
+    title: "The Bridge at {Flavor.of(number, puzzle).place}",
+    label: "Riddle {number} for {puzzle.party.size} walkers",
+  }
+}
+
+pub fn Heading.line(self) -> Text { "{@title} ({@label})" }
+
+pub data Story {
+  heading: Heading,
   setting: List<Text>,  // Paragraphs.
   rules: List<Text>,
   verdict: Text,
@@ -41,25 +65,21 @@ pub data Story {
 }
 
 pub fn tell(number: Int, trap: Trap) -> Story uses nothing {
-  // The words have their own random stream, so that rewording never changes a number's riddle.
-  var rng = random.stream(number, 100 + trap.puzzle.party.size)
   puzzle = trap.puzzle
   party = puzzle.party
-  place = places[rng.below(places.size)]
-  reasons = rng.sample(quirks, puzzle.conditions.size)
+  flavor = Flavor.of(number, puzzle)
 
   var rules = List<Text>(), remarks: List<Text> = [warning(trap)]
   for at, condition in puzzle.conditions {
-    rules.push(rule(party, condition, reasons[at]))
+    rules.push(rule(party, condition, flavor.reasons[at]))
     remarks.push(
       "Without rule {at + 1}, they could do it in {minutes(puzzle.shortcuts[at].minutes)}."
     )
   }
 
   Story {
-    title: "The Bridge at {place}",
-    label: "Riddle {number} for {party.size} walkers",
-    setting: [opening(party, place), introductions(party, puzzle.has_kilo_limit())],
+    heading: Heading.of(number, puzzle),
+    setting: [opening(party, flavor.place), introductions(party, puzzle.has_kilo_limit())],
     rules,
     verdict: "The answer: {minutes(puzzle.answer.minutes)}",
     steps: steps(party, puzzle.answer.crossings),
@@ -67,11 +87,9 @@ pub fn tell(number: Int, trap: Trap) -> Story uses nothing {
   }
 }
 
-pub fn Story.heading(self) -> Text { "{@title} ({@label})" }
-
 // Returns the whole story as plain text, to read aloud.
 pub fn Story.text(self) -> Text uses nothing {
-  paragraphs: List<Text> = [@heading()]
+  paragraphs: List<Text> = [@heading.line()]
     + @setting
     + [numbered(@rules), both_banks, question, @verdict, numbered(@steps), @remarks.join("\n")]
   paragraphs.join("\n\n") + "\n"
