@@ -53,7 +53,7 @@ fn who_answers_to(party: Party, word: Str) -> List<Member> {
   }
 
   group.members(group.first(party.size))
-    .filter(member => word.equals_no_case_ascii(party[member].name.first_bytes(1)))
+    .filter(member => word.size == 1 and word[0].upper_ascii() == party[member].initial())
 }
 
 pub fn Mistake.message(self) -> Text {

@@ -7,7 +7,8 @@ import ./riddle { Condition, Party, Walker }
 
 pub type PartySize = Int where 4 <= it <= 8
 
-// The comic strip tells walkers apart by their initials, so a party takes one name from a row.
+// A party takes at most one name from a row, so that an attempt can name any walker by their
+// initial.
 pub const names: List<List<Text>> = [
   ["Ada", "Amir", "Anya"],
   ["Bea", "Ben", "Bruno"],
@@ -81,6 +82,8 @@ pub fn party(edit rng: Rng, size: PartySize) -> Party {
     }
 
     name = row[rng.below(row.size)]
+
+    // Drawing this from `rng` would shift every later draw, and so change each number's riddle.
     looks = name.bytes.sum(letter => Int(letter))
     walkers.push(Walker { name, minutes: times[member], kilos: 30 + 5 * rng.below(11), looks })
   }

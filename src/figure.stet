@@ -54,7 +54,7 @@ pub fn scout(party: Party, member: Member, spot: Spot, scale: F64, pose: Pose) -
 // Returns what's written on a scout's shirt. Those who share an initial are numbered in the party's
 // order, which is from the fastest to the slowest.
 fn mark(party: Party, member: Member) -> Text {
-  initials = party.map(walker => walker.name[0].upper_ascii())
+  initials = party.map(walker => walker.initial())
   initial = initials[member]
   if initials.count(other => other == initial) == 1 { return "{Char(initial)}" }
   "{Char(initial)}{initials[..member].count(other => other == initial) + 1}"

@@ -13,6 +13,9 @@ pub data Walker {
   looks: Size = 0,  // Picks their skin color, which doesn't change when they're renamed.
 }
 
+// Returns the first letter of their name, as a capital.
+pub fn Walker.initial(self) -> u8 { @name[0].upper_ascii() }
+
 pub type Party = List<Walker> where 1 <= it.size <= max_walkers
 
 pub type Condition =
