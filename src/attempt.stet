@@ -56,13 +56,17 @@ fn who_answers_to(party: Party, word: Str) -> List<Member> {
     .filter(member => word.size == 1 and word[0].upper_ascii() == party[member].initial())
 }
 
-pub fn Mistake.message(self) -> Text {
-  match self {
-    :names_nobody(crossing, word) => "in crossing {crossing}, \"{word}\" names nobody in the party"
-    :names_several(crossing, word) =>
-      "in crossing {crossing}, \"{word}\" is more than one walker's initial, so give the whole name"
-    :named_twice(crossing, word) =>
-      "in crossing {crossing}, \"{word}\" names a walker a second time"
-    :empty(crossing) => "crossing {crossing} is empty"
+pub Mistake is Shown {
+  fn text(self) -> Text {
+    match self {
+      :names_nobody(crossing, word) =>
+        "in crossing {crossing}, \"{word}\" names nobody in the party"
+      :names_several(crossing, word) =>
+        "in crossing {crossing}, \"{word}\" is more than one walker's initial, so give the whole "
+          + "name"
+      :named_twice(crossing, word) =>
+        "in crossing {crossing}, \"{word}\" names a walker a second time"
+      :empty(crossing) => "crossing {crossing} is empty"
+    }
   }
 }

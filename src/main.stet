@@ -3,13 +3,14 @@ import cli
 import io
 import ./attempt
 import ./draft { PartySize }
-import ./inventor
+import ./inventor { Trap }
 import ./judge
 import ./outlook { Outlook }
 import ./report
 import ./roster
 import ./sheet
 import ./story
+import ./symmetry
 
 // A riddle that's chosen at random gets a number below this, which is short enough to type again.
 const random_numbers = 1_000_000_000
@@ -42,30 +43,11 @@ Options is cli.Cli {
 fn main() -> u8 {
   options = cli.read<Options>("bridge") catch e { return cli.report(e) }
   number = options.number else Random.below(random_numbers)
-  trap = if options.names is some(list) {
-    names = roster.parse(list.text()) catch e {
-      return refuse(e.mistakes.map(mistake => mistake.message()))
+  output = output_for(options, number) catch e {
+    return match e {
+      roster.Unusable(list) => refuse(list.mistakes)
+      attempt.Unreadable(text) => refuse(text.mistakes)
     }
-
-    if options.walkers is some(count) and count != names.size {
-      return refuse(["--walkers is {count}, but --names has {names.size} names"])
-    }
-
-    inventor.invent_for(number, names)
-  } else {
-    inventor.invent(number, options.walkers else default_walkers)
-  }
-
-  output = if options.check is not none or options.hint {
-    crossings = attempt.parse(trap.puzzle.party, options.check?.text() else "") catch e {
-      return refuse(e.mistakes.map(mistake => mistake.message()))
-    }
-
-    report.write(number, judge.rule_on(Outlook.of(trap.puzzle), crossings), options.hint)
-  } else if options.text {
-    story.tell(number, trap).text()
-  } else {
-    sheet.draw(trap.puzzle, story.tell(number, trap))
   }
 
   io.save_or_print(options.out?.path(), add => add(output)) catch e {
@@ -75,8 +57,32 @@ fn main() -> u8 {
   0
 }
 
+// Returns the report, the text or the sheet, whichever was asked for.
+fn output_for(options: Options, number: Int) -> Text {
+  trap = choose_riddle(options, number)
+  if options.check is not none or options.hint {
+    crossings = attempt.parse(trap.puzzle.party, options.check?.text() else "")
+    return report.write(number, judge.rule_on(Outlook.of(trap.puzzle), crossings), options.hint)
+  }
+
+  told = story.tell(number, trap)
+  if options.text { told.text() } else { sheet.draw(trap.puzzle, told) }
+}
+
+fn choose_riddle(options: Options, number: Int) -> Trap {
+  // Judging an attempt relies on this.
+  claim if succeeds {
+    symmetry.holds(result.puzzle.party, result.puzzle.conditions)
+  }
+
+  list = options.names else return inventor.invent(number, options.walkers else default_walkers)
+  names = roster.parse(list.text())
+  if options.walkers is some(walkers) { roster.check_size(names, walkers) }
+  inventor.invent_for(number, names)
+}
+
 // Returns the exit code.
-fn refuse(messages: [Text]) -> u8 {
-  for message in messages { io.print_error("bridge: {message}") }
+fn refuse<Mistake: Shown>(mistakes: [Mistake]) -> u8 {
+  for mistake in mistakes { io.print_error("bridge: {mistake}") }
   2
 }

@@ -3,7 +3,12 @@ import ./draft { PartySize }
 
 const max_name_size = 12
 
-pub type Mistake = wrong_count(Int) | not_a_name(Text) | reserved(Text) | repeated(Text)
+pub type Mistake =
+  | wrong_count(Int)
+  | not_a_name(Text)
+  | reserved(Text)
+  | repeated(Text)
+  | size_differs(walkers: Int, names: Int)
 
 pub data Unusable { mistakes: List<Mistake> }
 
@@ -30,6 +35,13 @@ pub fn parse(text: Str) -> List<Text> {
   names
 }
 
+// Fails unless there are as many names as `--walkers` says.
+pub fn check_size(names: [Text], walkers: PartySize) {
+  if names.size != walkers {
+    fail Unusable { mistakes: [:size_differs(walkers, names.size)] }
+  }
+}
+
 // An attempt ignores case and skips "and", and it has to be able to name each scout.
 fn mistake_in(name: Str, earlier: [Text]) -> Mistake? {
   if not is_name(name) { return :not_a_name(name) }
@@ -44,13 +56,16 @@ fn is_name(word: Str) -> Bool {
     and word.bytes.all(byte => byte.is_letter() or byte is '-' | '\'')
 }
 
-pub fn Mistake.message(self) -> Text {
-  match self {
-    :wrong_count(count) => "--names needs 4 to 8 names with commas between them, and has {count}"
-    :not_a_name(name) =>
-      "in --names, \"{name}\" isn't a name, which has 1 to {max_name_size} characters: a letter "
-        + "from A to Z, then such letters, hyphens or apostrophes (')"
-    :reserved(name) => "in --names, \"{name}\" can't be a name, since that word joins names"
-    :repeated(name) => "in --names, \"{name}\" is already another scout's name"
+pub Mistake is Shown {
+  fn text(self) -> Text {
+    match self {
+      :wrong_count(count) => "--names needs 4 to 8 names with commas between them, and has {count}"
+      :not_a_name(name) =>
+        "in --names, \"{name}\" isn't a name, which has 1 to {max_name_size} characters: a letter "
+          + "from A to Z, then such letters, hyphens or apostrophes (')"
+      :reserved(name) => "in --names, \"{name}\" can't be a name, since that word joins names"
+      :repeated(name) => "in --names, \"{name}\" is already another scout's name"
+      :size_differs(walkers, names) => "--walkers is {walkers}, but --names has {names} names"
+    }
   }
 }
