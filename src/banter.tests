@@ -1,22 +1,17 @@
-import ./examples { classic }
-import ./riddle { Condition }
+import ./examples { classic, classic_puzzle, solve }
 import ./samples { each_sheet }
 import ./svg { Box, Element }
 import ./viewer { name_of, reading_of, scouts_in }
 
-fn solved(conditions: [Condition]) -> Puzzle {
-  Puzzle.of(classic(), conditions) else panic("it has an answer")
-}
-
 test "the twist in the well-known riddle is pointed out, and nothing is said twice" {
-  said = quips(solved([:max_people(2)])).filter_map(quip => quip)
+  said = quips(classic_puzzle()).filter_map(quip => quip)
   expect said.has(Quip { speaker: 1, words: "Me? I'm not the fastest!" })
   expect said[4].words == "I can smell the campfire!"
   expect Set.of(said.map(quip => quip.words)).size == 5
 }
 
 test "a full load is remarked on, and a lighter one isn't" {
-  puzzle = solved([:max_kilos(130)])
+  puzzle = solve(classic(), [:max_kilos(130)])
   expect fitting(puzzle, Position {}, 0b1100)[0].words == "Exactly 130 kg. Don't sneeze!"
   expect fitting(puzzle, Position {}, 0b0011)[0].words == "Don't look down!"
 }

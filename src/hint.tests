@@ -1,12 +1,7 @@
 import ./attempt
-import ./examples { classic, party_of }
-import ./outlook { Outlook }
-import ./puzzle { Puzzle }
+import ./examples { party_of, ruling_on }
 
-fn hint_after(text: Str) -> Group? {
-  solved = Puzzle.of(classic(), [:max_people(2)]) else panic("it has an answer")
-  after(judge.rule_on(Outlook.of(solved), attempt.parse(classic(), text)).progress)
-}
+fn hint_after(text: Str) -> Group? { after(ruling_on(text).progress) }
 
 test "a hint may be to go straight back" { expect hint_after("D") == 0b1000 }
 

@@ -1,13 +1,11 @@
-import ./examples { classic, party_of }
+import ./examples { classic, party_of, solve }
 
-fn trap_of(party: riddle.Party, conditions: [Condition]) -> Trap? {
-  Trap.of(Puzzle.of(party, conditions) else panic("it has an answer"))
-}
+fn trap_in_pairs(party: riddle.Party) -> Trap? { Trap.of(solve(party, [:max_people(2)])) }
 
 test "the well-known riddle is a trap, but not with evenly spaced times" {
-  expect trap_of(classic(), [:max_people(2)])?.tempting?.minutes == 19
-  expect trap_of(party_of([10, 5, 1, 2]), [:max_people(2)])?.fastest == 2
-  expect trap_of(party_of([1, 2, 3, 4]), [:max_people(2)]) is none
+  expect trap_in_pairs(classic())?.tempting?.minutes == 19
+  expect trap_in_pairs(party_of([10, 5, 1, 2]))?.fastest == 2
+  expect trap_in_pairs(party_of([1, 2, 3, 4])) is none
 }
 
 test "an invented riddle has a load limit, companions, and walkers who can be told apart" (

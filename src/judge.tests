@@ -1,11 +1,4 @@
-import ./attempt
-import ./examples { classic }
-import ./puzzle { Puzzle }
-
-fn ruling_on(text: Str) -> Ruling {
-  solved = Puzzle.of(classic(), [:max_people(2)]) else panic("it has an answer")
-  rule_on(Outlook.of(solved), attempt.parse(classic(), text))
-}
+import ./examples { ruling_on }
 
 test "neither of the quickest schedules loses time" {
   ruling = ruling_on(each("A B, A, C D, B, A B", "A B, B, C D, A, A B"))

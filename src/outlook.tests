@@ -1,9 +1,9 @@
 import ./draft { PartySize }
-import ./examples { classic }
+import ./examples { classic_puzzle }
 import ./inventor
 
 test "the time that's left in the well-known riddle" {
-  outlook = Outlook.of(Puzzle.of(classic(), [:max_people(2)]) else panic("it has an answer"))
+  outlook = Outlook.of(classic_puzzle())
   (far_bank, is_rope_across, left) = each(
     (0b0000, false, 17),
     (0b0011, true, 15),

@@ -1,9 +1,9 @@
-import ./examples { classic }
+import ./examples { classic, solve }
 
 fn kept(draft: [Condition]) -> List<Condition>? { Puzzle.of(classic(), draft)?.conditions }
 
 test "a condition that leaves the best time unchanged is left out" {
-  puzzle = Puzzle.of(classic(), [:max_kilos(200), :max_people(2)]) else panic("it has an answer")
+  puzzle = solve(classic(), [:max_kilos(200), :max_people(2)])
   expect puzzle.conditions == [:max_people(2)] and puzzle.answer.minutes == 17
   expect puzzle.shortcuts.map(shortcut => shortcut.minutes) == [10]
 }
