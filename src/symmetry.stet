@@ -105,7 +105,7 @@ pub proof fn a_way_there_is_a_way_on(
   }
 }
 
-pub proof fn no_crossing_wins_time_back(
+proof fn no_crossing_wins_time_back(
   party: Party,
   conditions: [Condition],
   so_far: [Group],
@@ -132,7 +132,7 @@ pub proof fn no_crossing_wins_time_back(
   }
 }
 
-pub proof fn finishes_by(
+proof fn finishes_by(
   party: Party,
   conditions: [Condition],
   so_far: [Group],
