@@ -1,15 +1,13 @@
 // What must never happen to the party, said without the laws' positions and banks. Someone is
 // across if they've made an odd number of crossings. These are a check on the laws themselves.
+part proofs/promises
+
 import ./draft
 import ./group { Group, Member }
 import ./inventor { Trap }
 import ./laws { has }
 import ./puzzle { Puzzle }
 import ./riddle { Condition, Party }
-
-spec fn is_across(schedule: [Group], member: Int) -> Bool {
-  schedule.count(crossing => has(crossing, member)) % 2 == 1
-}
 
 pub proof fn nobody_is_left_behind(puzzle: Puzzle, member: Member) {
   require member < puzzle.party.size
@@ -41,10 +39,6 @@ pub proof fn the_bridge_is_never_overloaded(puzzle: Puzzle, at: Size, limit: Int
   }
 
   every_crossing_is_legal(puzzle.party, puzzle.conditions, puzzle.answer.crossings, at)
-}
-
-spec fn share_a_bank(schedule: [Group], a: Int, b: Int) -> Bool {
-  is_across(schedule, a) == is_across(schedule, b)
 }
 
 pub proof fn companions_are_never_left_together(puzzle: Puzzle, at: Size, a: Member, b: Member) {
@@ -99,25 +93,6 @@ pub proof fn sending_back_the_fastest_never_ties(trap: Trap, attempt: [Group]) {
   goes_back_each_time(trap.puzzle.party, trap.puzzle.conditions, attempt, trap.fastest)
 }
 
-proof fn goes_back_each_time(
-  party: Party,
-  conditions: [Condition],
-  schedule: [Group],
-  member: Member,
-) {
-  require laws.is_legal(party, conditions, schedule)
-  require every at, crossing in schedule {
-    if at % 2 == 1 { has(crossing, member) }
-  }
-
-  claim laws.is_legal(party, conditions + [:on_every_trip_back(member)], schedule)
-
-  if schedule.size > 0 {
-    goes_back_each_time(party, conditions, schedule[..schedule.size - 1], member)
-    counting_finds_everyone(schedule[..schedule.size - 1], member)
-  }
-}
-
 // No scout who sends the fastest walker back alone does better than the remark says.
 pub proof fn nobody_beats_the_time_alone(trap: Trap, attempt: [Group]) {
   require laws.solves(trap.puzzle.party, trap.puzzle.conditions, attempt)
@@ -149,66 +124,6 @@ pub proof fn the_time_alone_can_be_shown(trap: Trap) {
     )
     sending_back_the_fastest_never_ties(trap, plan.crossings)
   }
-}
-
-spec fn always_goes_back_alone(schedule: [Group], member: Member) -> Bool {
-  every at, crossing in schedule {
-    if at % 2 == 1 { goes_alone(crossing, member) }
-  }
-}
-
-proof fn goes_back_alone_each_time(
-  party: Party,
-  conditions: [Condition],
-  schedule: [Group],
-  member: Member,
-) {
-  claim laws.is_legal(party, conditions + [:alone_on_every_trip_back(member)], schedule)
-    == (laws.is_legal(party, conditions, schedule) and always_goes_back_alone(schedule, member))
-
-  if schedule.size > 0 {
-    goes_back_alone_each_time(party, conditions, schedule[..schedule.size - 1], member)
-    counting_finds_everyone(schedule[..schedule.size - 1], member)
-  }
-}
-
-// A schedule that a scout could fairly offer as an answer.
-spec fn is_fair(party: Party, conditions: [Condition], attempt: [Group]) -> Bool {
-  (every at in 0..attempt.size { is_fair_crossing(party, conditions, attempt, at) })
-    and every member in 0..party.size { is_across(attempt, member) }
-}
-
-spec fn is_fair_crossing(party: Party, conditions: [Condition], attempt: [Group], at: Int) -> Bool {
-  require 0 <= at < attempt.size
-
-  (crossing, is_back, so_far) = (attempt[at], at % 2 == 1, attempt[..at + 1])
-  crossing != 0
-    and (every member: Member {
-      if has(crossing, member) {
-        member < party.size and is_across(attempt[..at], member) == is_back
-      }
-    })
-    and every condition in conditions {
-      match condition {
-        :max_people(limit) => crossing.count_ones() <= limit
-        :max_kilos(limit) => laws.weight(party, crossing) <= limit
-        :never_alone_together(a, b) => not are_together(party, so_far, a, b) or any other: Member {
-          other != a and other != b and are_together(party, so_far, a, other)
-        }
-        :never_without(a, b, minder) =>
-          not are_together(party, so_far, a, b) or are_together(party, so_far, a, minder)
-        :on_every_trip_back(member) => not is_back or has(crossing, member)
-        :alone_on_every_trip_back(member) => not is_back or goes_alone(crossing, member)
-      }
-    }
-}
-
-spec fn goes_alone(crossing: Group, member: Member) -> Bool {
-  has(crossing, member) and crossing.count_ones() == 1
-}
-
-spec fn are_together(party: Party, schedule: [Group], a: Member, b: Member) -> Bool {
-  a < party.size and b < party.size and share_a_bank(schedule, a, b)
 }
 
 // So `is_fair` doesn't ask for more than a schedule can do.
@@ -252,57 +167,6 @@ pub proof fn the_laws_forbid_nothing_fair(party: Party, conditions: [Condition],
   every_crossing_is_legal(party, conditions, attempt, attempt.size - 1)
 }
 
-proof fn legal_crossings_are_fair(
-  party: Party,
-  conditions: [Condition],
-  schedule: [Group],
-  at: Size,
-) {
-  require laws.is_legal(party, conditions, schedule), at < schedule.size
-  claim is_fair_crossing(party, conditions, schedule, at)
-
-  (earlier, so_far) = (schedule[..at], schedule[..at + 1])
-  every_crossing_is_legal(party, conditions, schedule, at)
-  counting_finds_everyone(earlier, 0)
-  from = laws.position_after(earlier)
-  prove every member: Member {
-    has(from.far_bank, member) == is_across(earlier, member)
-      and has(from.far_bank ^ schedule[at], member) == is_across(so_far, member)
-      and (member < party.size or not (is_across(earlier, member) or is_across(so_far, member)))
-  } by {
-    counting_finds_everyone(earlier, member)
-    only_the_party_crosses(party, conditions, schedule, at, member)
-  }
-}
-
-proof fn fair_crossings_are_legal(
-  party: Party,
-  conditions: [Condition],
-  attempt: [Group],
-  count: Size,
-) {
-  require is_fair(party, conditions, attempt), count <= attempt.size
-  claim laws.is_legal(party, conditions, attempt[..count])
-
-  if count > 0 {
-    (earlier, so_far) = (attempt[..count - 1], attempt[..count])
-    fair_crossings_are_legal(party, conditions, attempt, count - 1)
-    prove is_fair_crossing(party, conditions, attempt, count - 1)
-    counting_finds_everyone(earlier, 0)
-    from = laws.position_after(earlier)
-    crossing = attempt[count - 1]
-    prove every member: Member {
-      has(from.far_bank, member) == is_across(earlier, member)
-        and has(from.far_bank ^ crossing, member) == is_across(so_far, member)
-        and (member < party.size or not is_across(so_far, member))
-    } by {
-      counting_finds_everyone(earlier, member)
-    }
-
-    prove every condition in conditions { laws.obeys(party, condition, from, crossing) }
-  }
-}
-
 // Without a load limit, everyone could just cross together.
 pub proof fn there_is_always_a_load_limit(puzzle: Puzzle) {
   require puzzle.conditions.size > 0
@@ -324,52 +188,57 @@ pub proof fn there_is_always_a_load_limit(puzzle: Puzzle) {
   prove not laws.may_cross(party, puzzle.conditions, laws.position_after([]), everyone)
 }
 
-proof fn crossing_takes_time(party: Party, schedule: [Group], member: Member) {
-  claim laws.minutes(party, schedule) >= 0
-  claim if member < party.size and has(laws.position_after(schedule).far_bank, member) {
-    laws.minutes(party, schedule) >= party[member].minutes
-  }
+// The terms that the promises use.
 
-  if schedule.size > 0 {
-    crossing_takes_time(party, schedule[..schedule.size - 1], member)
+spec fn is_across(schedule: [Group], member: Int) -> Bool {
+  schedule.count(crossing => has(crossing, member)) % 2 == 1
+}
+
+spec fn share_a_bank(schedule: [Group], a: Int, b: Int) -> Bool {
+  is_across(schedule, a) == is_across(schedule, b)
+}
+
+spec fn always_goes_back_alone(schedule: [Group], member: Member) -> Bool {
+  every at, crossing in schedule {
+    if at % 2 == 1 { goes_alone(crossing, member) }
   }
 }
 
-proof fn counting_finds_everyone(schedule: [Group], member: Member) {
-  claim has(laws.position_after(schedule).far_bank, member) == is_across(schedule, member)
-  claim laws.position_after(schedule).is_rope_across == (schedule.size % 2 == 1)
-
-  if schedule.size > 0 {
-    counting_finds_everyone(schedule[..schedule.size - 1], member)
-  }
+// A schedule that a scout could fairly offer as an answer.
+spec fn is_fair(party: Party, conditions: [Condition], attempt: [Group]) -> Bool {
+  (every at in 0..attempt.size { is_fair_crossing(party, conditions, attempt, at) })
+    and every member in 0..party.size { is_across(attempt, member) }
 }
 
-proof fn every_crossing_is_legal(
-  party: Party,
-  conditions: [Condition],
-  schedule: [Group],
-  at: Size,
-) {
-  require laws.is_legal(party, conditions, schedule), at < schedule.size
-  claim laws.may_cross(party, conditions, laws.position_after(schedule[..at]), schedule[at])
+spec fn is_fair_crossing(party: Party, conditions: [Condition], attempt: [Group], at: Int) -> Bool {
+  require 0 <= at < attempt.size
 
-  if at < schedule.size - 1 {
-    every_crossing_is_legal(party, conditions, schedule[..schedule.size - 1], at)
-  }
+  (crossing, is_back, so_far) = (attempt[at], at % 2 == 1, attempt[..at + 1])
+  crossing != 0
+    and (every member: Member {
+      if has(crossing, member) {
+        member < party.size and is_across(attempt[..at], member) == is_back
+      }
+    })
+    and every condition in conditions {
+      match condition {
+        :max_people(limit) => crossing.count_ones() <= limit
+        :max_kilos(limit) => laws.weight(party, crossing) <= limit
+        :never_alone_together(a, b) => not are_together(party, so_far, a, b) or any other: Member {
+          other != a and other != b and are_together(party, so_far, a, other)
+        }
+        :never_without(a, b, minder) =>
+          not are_together(party, so_far, a, b) or are_together(party, so_far, a, minder)
+        :on_every_trip_back(member) => not is_back or has(crossing, member)
+        :alone_on_every_trip_back(member) => not is_back or goes_alone(crossing, member)
+      }
+    }
 }
 
-proof fn only_the_party_crosses(
-  party: Party,
-  conditions: [Condition],
-  schedule: [Group],
-  count: Size,
-  member: Member,
-) {
-  require laws.is_legal(party, conditions, schedule), count <= schedule.size
-  claim if has(laws.position_after(schedule[..count]).far_bank, member) { member < party.size }
+spec fn goes_alone(crossing: Group, member: Member) -> Bool {
+  has(crossing, member) and crossing.count_ones() == 1
+}
 
-  if count > 0 {
-    only_the_party_crosses(party, conditions, schedule, count - 1, member)
-    every_crossing_is_legal(party, conditions, schedule, count - 1)
-  }
+spec fn are_together(party: Party, schedule: [Group], a: Member, b: Member) -> Bool {
+  a < party.size and b < party.size and share_a_bank(schedule, a, b)
 }
