@@ -1,40 +1,79 @@
 # Everyone Across the Bridge
 
-Invents a campfire riddle: some scouts have to cross a bridge with one rope, despite their different
-speeds, the bridge's load limits and companions who can't be left together. It makes one SVG sheet,
-with the riddle in sentences above a fold and the quickest answer as a comic strip below it.
-The sheet is one tall picture that fits no size of paper, so a browser may print it over several pages.
+This program invents campfire riddles for a scout leader, so that nobody can look the answer up. In
+each riddle, some scouts have to cross a bridge with one rope, despite their different speeds, the
+bridge's load limits and companions who can't be left together. The program finds the quickest way
+across, and draws the riddle and its answer on one sheet. It can also put your own scouts in the
+riddle, judge their attempts and give them hints.
 
-    stet build                                      # writes tmp/main
-    tmp/main --out riddle.svg                       # a new riddle for five walkers
-    tmp/main --walkers 7 --number 12 > riddle.svg   # the same riddle every time
-    tmp/main --number 3 --text                      # plain text, to read aloud
+## Making a riddle
+Run `stet build` in this folder, which writes the program to tmp/main. Then ask it for a riddle as
+plain text, to read aloud.
 
-A party has 4 to 8 walkers, and a riddle takes a fraction of a second. Each sheet shows its number and
-party size, which make it again. The exit code is 2 for a bad option or an attempt that can't be read,
-and 1 if saving fails.
+    $ tmp/main --walkers 4 --number 4 --text
+    The Bridge at Goblin Gully (Riddle 4 for 4 walkers)
+
+    At dusk, four scouts reach Goblin Gully, and camp is on the other side. Nobody may cross the old bridge without a safety rope, and they have only one. It can't be thrown, so someone has to carry it back. A group can share the rope in either direction, but goes at the pace of its slowest member.
+
+    Gus can cross in 1 minute, Max in 3, Diego in 5 and Eli in 10. With packs on, Gus weighs 50 kg, Max 30 kg, Diego 70 kg and Eli 30 kg.
+
+    1. The bridge bears at most 135 kg at a time.
+    2. Max and Eli quarrel about the right way to tie a knot, so they can't be on the same bank unless Gus is there too.
+
+    The rules hold on both banks after every crossing, even if someone is about to turn straight back.
+
+    How quickly can everyone get across?
+
+    The answer: 18 minutes
+
+    1. Max and Diego cross in 5 minutes.
+    2. Max goes back in 3 minutes.
+    3. Gus, Max and Eli cross in 10 minutes.
+
+    Always sending back Gus, the fastest walker, takes 20 minutes at best.
+    Without rule 1, they could do it in 10 minutes.
+    Without rule 2, they could do it in 16 minutes.
+
+The last lines say how long it takes if the fastest walker always goes back, and how long without each
+rule. They're on the sheet too.
+
+Leave out `--text` to get the sheet. It's an SVG picture that a browser can open, with the riddle above
+a fold and the answer as a comic strip below it.
+
+    $ tmp/main --walkers 4 --number 4 --out riddle.svg
+
+**The sheet fits no size of paper.** It's one tall picture with no page breaks, so a browser may print
+it over several pages.
+
+- `--walkers` sets the size of the party, from 4 to 8. There are five walkers if you leave it out.
+- `--number` picks the riddle, and you get a new one at random if you leave it out. Each sheet shows
+  its number and its party's size, which make the same riddle again.
+- `--out` saves the result in a file, and replaces one that's already there. Without it, the result is
+  printed.
+
+A riddle takes a fraction of a second to make. The exit code is 2 for a bad option or an attempt that
+can't be read, and 1 if saving fails.
 
 ## Naming the scouts
-`--names LIST` puts your own scouts in the riddle, from the fastest walker to the slowest.
+`--names` puts your own scouts in the riddle. List them from the fastest walker to the slowest.
 
-    tmp/main --names "Priya, Tom, Wen, Leo" --out riddle.svg
-    tmp/main --names "Priya, Tom, Wen, Leo" --number 1 --check "Priya and Tom, p" --hint
+    $ tmp/main --names "Priya, Tom, Wen, Leo" --out riddle.svg
 
-It's the riddle that the number makes for a party of that size, and only the names change. To make the
-sheet again or to judge an attempt at it, give the same list in the same order.
+You get the riddle that the number makes for a party of that size, and only the names change. To make
+the sheet again or to judge an attempt at it, give the same list in the same order.
 - There are 4 to 8 names, with commas between them, and the spaces around each are dropped. `--walkers`
   may be left out, and has to agree if it's given.
 - A name has 1 to 12 characters: a letter from A to Z in either case, then such letters, hyphens or
   apostrophes ('). It's written as you typed it, and its initial is a capital on the shirt.
 - No name can be given twice, even in another case, and nobody can be called "and".
 - Names may share an initial, in either case. Those scouts' shirts then have a digit too, counting
-  from the fastest of them, so Tom, Tim and Tess wear T1, T2 and T3. The digits are only on the shirts:
-  an attempt has to give those scouts' whole names.
+  from the fastest of them, so Tom, Tim and Tess wear T1, T2 and T3. The digits are only on the shirts,
+  so an attempt has to give those scouts' whole names.
 
 ## Judging an attempt
-`--check ATTEMPT` judges the schedule that a scout calls out, and `--hint` suggests the next crossing.
-Use either or both, with the sheet's `--number`, and its `--walkers`, or its `--names` in the same
-order. They write plain text, which `--out` saves.
+`--check` judges the crossings that a scout calls out, and `--hint` suggests the next one. Use either or
+both. They need the sheet's `--number`, and also its `--walkers`, or its `--names` in the same order.
+They write a report in plain text, which `--out` can save.
 
     $ tmp/main --walkers 6 --number 39 --check "Milo and Dev, m, Amir Val Ravi Tess" --hint
     The Bridge at Moose Creek (Riddle 39 for 6 walkers)
@@ -50,96 +89,81 @@ order. They write plain text, which `--out` saves.
     No time has been lost so far.
     Hint: Milo, Tess and Amir cross in 20 minutes.
 
-The program can't know which sheet you hold, so a slip in those options can't be detected: it just
+Commas separate crossings, which go over and back in turn. Spaces separate walkers, each given by name
+or initial, in any order and either case, and "and" is skipped. An attempt that's judged exits with 0,
+whatever the verdict.
+
+**A comma always ends a crossing,** even where the sheet has one between names. So type the hint above
+as `Milo Tess Amir`.
+
+**A slip in the options can't be detected.** The program can't know which sheet you hold, so it just
 judges another riddle. The line below the title gives the party that was judged, in the riddle's own
 words. Compare it with the sheet before you pass on a verdict or a hint.
 
-Commas separate crossings, which go over and back in turn. Spaces separate walkers, each given by name
-or initial, in any order and either case, and "and" is skipped. A comma always ends a crossing, so type
-that hint as `Milo Tess Amir`. An attempt that's judged exits with 0, whatever the verdict.
-
 ## What's proved
-These hold for every riddle that the program invents, with or without `--names`, up to the point where
-it's put into words.
+A proof is checked by the compiler, and covers every case, while a test only tries some. The proofs here
+are about the answers that the program gives. They don't rule out its stopping with an error, or never
+finishing. They also stop short of the options, the words and the pictures, apart from the shirts' marks
+and two lines of a verdict.
+
+These things are proved of every riddle, with or without your own names.
 - The answer gets everyone across. Someone takes the rope on each crossing, from the bank that it's on.
 - No crossing is over a load limit, and the rules about companions hold on both banks after each one.
-- The total is the sum of the crossings, each at its slowest member's pace, and no schedule of any
-  length is quicker.
-- Without any one of the conditions, the party could cross sooner, and the time that's found for that
-  is the true minimum too.
-- Every schedule that has the fastest walker on every trip back, alone or with company, is slower than
-  the answer, or doesn't work.
+- The total is the sum of the crossings, each at its slowest member's pace, and no other way across is
+  quicker, however many crossings it has.
+- Without any one of the riddle's rules, the party could cross sooner, and the time that's found for
+  that is the true minimum too.
+- Always sending back the fastest walker, alone or with company, is slower than the answer, or doesn't
+  work.
 - The time that's found for always sending that walker back alone is the true minimum, and so is the
-  one found if others may go back too. If no time is found for a plan, it has no schedule at all.
+  one found if others may go back too. If no time is found for a plan, there's no way to make it work.
   Going alone never works where allowing company doesn't, and is never quicker.
-- The party is the size that was asked for. Its walking times are different, and from 1 to 20
-  minutes, and invented names have different initials.
-- There's a load limit and a rule about companions, and each such rule names different people in
-  the party.
-- The riddle is picked from a shortlist. More conditions count in its favor, and so does a way across
-  that always sends back the fastest walker, with company if need be. It's never picked over a riddle
-  that's better in one of those ways, as good in the other, and has no more crossings.
+- The party is the size that was asked for. Its walking times are different whole minutes from 1 to 20,
+  and invented names have different initials.
+- There's a load limit and a rule about companions, and each rule about companions names different
+  people in the party.
+- The riddle is picked from a shortlist. More rules count in its favor, and so does a way across that
+  always sends back the fastest walker, with company if need be. It's never picked over a riddle that's
+  better in one of those ways, as good in the other, and has no more crossings.
+- No two scouts are given the same mark for their shirts.
 
-These hold for the names that are read from `--names`. That they're the ones you typed, in the same
-spelling and order, is only tested.
+These things are proved of your own names, once the list has been read.
 - The walkers have those names, in order from the fastest to the slowest.
-- Their times and weights, the conditions, the answer and the times without each condition are those
-  of the riddle with the same number and size.
+- Their times and weights, the rules, the answer and the times without each rule are those of the
+  riddle with the same number and size.
 - There are 4 to 8 names. Whatever their case, no two are the same, and none is "and".
 
-Whatever the scouts are called, no two of them are given the same mark for their shirts. Which mark
-each gets, and drawing it, are only tested.
-
-These hold for every attempt, once its text has been read into crossings.
+These things are proved of every attempt, once it has been read into crossings.
 - Judging stops at the first crossing that isn't allowed, or else at the end. The time is the sum of
   the allowed crossings.
-- The verdict's lines are "Everyone is across" and "Nobody can do it quicker." exactly when the attempt
-  obeys the riddle, gets everyone across and takes the stated total.
+- The lines chosen for the verdict are "Everyone is across" and "Nobody can do it quicker." exactly when
+  the attempt obeys the riddle, gets everyone across and takes the stated total.
 - The crossing that's blamed for losing time is the first after which no way of going on reaches the
   best total. If none is blamed, that total is still in reach after the allowed crossings.
 - There's a hint unless the allowed crossings leave everyone across. It's allowed as the next crossing,
   and loses no time. So hint after hint gets everyone across as soon as is still possible.
 
-The compiler also checks that inventing, telling, drawing and judging can't read the clock, a file or
-a fresh random number.
-
-## Where the proofs stop
-- They're about calls that return, and don't rule out a panic or an endless search. Indexes and
-  arithmetic that the compiler can't prove safe are checked at run time, and no rule above rests on
-  such a check. `stet prove` lists one assumption of this kind, that the solver returns. It names
-  `Trap.tempting_alone` there too, which only calls the solver.
-- src/laws.stet says what a legal schedule is. src/promises.stet says it again from the walkers'
-  side, and proves that the laws allow nothing harmful and forbid nothing fair. Both read the spec
-  as NOTES.md does.
-- Apart from those two lines of a verdict and the shirts' marks, nothing is proved of the words, the
-  pictures or the command line. Putting those lines into the report is only tested.
+The compiler also checks that making, drawing and judging a given riddle can't depend on the clock, a
+file or chance.
 
 ## What's only tested
-- That the sentences tell the riddle that was solved. The tests read them back word for word, apart
-  from the place's name and the companions' quirks, and solve the riddle with the plain solver.
-- That the sentence about the fastest walker picks the right one of its four endings, and puts each
-  time in its place. The tests read it back too, and work out both times with the plain solver.
-- That the comic strip shows the answer. The tests follow each scout and the rope from panel to
-  panel, and check the shirts' colors, the arrows, the totals and the speech bubbles.
-- That each scout wears the right mark in every picture, and that it fits on the shirt. The tests draw
-  parties that share initials, and try eight names with each letter.
-- That the sheet is well-formed, that the fold has all of the riddle above it and all of the answer
-  below, and that no words or panels are cut off or overlap. The tests have their own strict SVG
-  reader, which measures a curve by its ends, and text both as Arial and as the wider DejaVu Sans
-  that Linux may use in its place.
-- That a number keeps its riddle from one release to the next. src/golden/riddles.txt records 25
-  riddles, and test/numbers.sh has checksums of the text of 500. The artwork isn't pinned.
-- The rest of reading a list of names: splitting it, keeping the spelling and the order, a name's
-  length and characters, and that a good list is accepted.
-- That naming the scouts changes no other words of the text, and none of the sheet's colors. The
-  tests of the sheet include names of the greatest width, and check that invented names need no extra room.
-- Reading an attempt, and refusing one that can't be read.
-- That a report gives the names and walking times of the party that it judged. The tests compare that
-  line with the riddle's text, for drawn numbers, sizes and orders of names.
-- The rest of a report: its wording, the reasons why a crossing isn't allowed, and which of several
-  equally quick crossings is the hint. The tests compare whole reports with those of a slow referee
-  that has only the riddle's text.
-- That inventing and judging finish.
-- The options, the exit codes and saving.
+- The sentences tell the riddle that was solved, and give its times correctly. The tests read them back
+  word for word, apart from the place's name and the companions' quirks, and solve the riddle afresh.
+- The comic strip shows the answer. The tests follow each scout and the rope from panel to panel, and
+  check the arrows, the totals and the speech bubbles.
+- Each scout wears the right mark and the same color in every picture, and the mark fits on the shirt.
+- The sheet is a valid picture, with all of the riddle above the fold and all of the answer below it.
+  No words or panels are cut off or overlap, even with the widest names. The tests measure the words
+  in Arial and in the wider DejaVu Sans, so a font that's wider still may not fit.
+- A number keeps its riddle from one release to the next. The tests compare the text of 500 riddles with
+  an earlier release's, but don't compare the artwork.
+- A good list of names is accepted in the spelling and order that you typed, and a name that's too long
+  or has a wrong character is refused. Your names change no other words, and none of the sheet's colors.
+- An attempt is read as you typed it, and one that can't be read is refused.
+- A report gives the party that it judged, its verdict, the reasons why a crossing isn't allowed and the
+  right one of several equally quick hints. The tests compare whole reports with those of a separate
+  referee that has only the riddle's text.
+- Making a riddle and judging an attempt both finish.
+- The options, the exit codes and saving work as this page says.
 
-How the sheet looks was checked by eye. A font that's wider still may not fit.
+How the sheet looks was checked by eye.
