@@ -1,5 +1,6 @@
 // Judges an attempt as a patient leader would, from the riddle's sentences and the rules in
-// NOTES.md. It solves the riddle afresh after each crossing, and uses nothing of the program's.
+// README.md and NOTES.md. It solves the riddle afresh after each crossing, and uses nothing of the
+// program's.
 import ./model { Puzzle, State }
 import ./reader { Reading, in_minutes, step_sentence }
 
